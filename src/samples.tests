@@ -1,0 +1,48 @@
+// Builds trees for tests that need no disk.
+import system { FileKind, FileTime }
+import unix { Metadata }
+import ./trees { Entry, Tree, top }
+
+// The metadata of an ordinary entry.
+pub fn plain(kind: FileKind) -> Metadata {
+  time = FileTime.from_seconds(0)
+  Metadata {
+    kind,
+    size: 0,
+    mode: 0o755,
+    user: 1000,
+    group: 1000,
+    links: 1,
+    device: 1,
+    inode: 0,
+    blocks: 0,
+    modified: time,
+    changed: time,
+    accessed: time,
+  }
+}
+
+pub fn entry(path: Str, metadata: Metadata) -> Entry { Entry { name: path.bytes, metadata } }
+pub fn file(path: Str) -> Entry { entry(path, plain(:file)) }
+pub fn folder(path: Str) -> Entry { entry(path, plain(:folder)) }
+
+// Each entry's name is its whole path, and it comes after its folder. Every folder counts as
+// listed, except the one at `unlisted`.
+pub fn tree_of(entries: [Entry], unlisted: Str = "") -> Tree {
+  var tree = Tree.new(plain(:folder))
+  tree.mark_listed(top)
+  for each_entry in entries {
+    names = each_entry.name.split('/').list()
+    var parent = top
+    for name in names[..names.size - 1] {
+      parent = tree.nodes[parent].children.get(name) else panic("a folder comes before its entries")
+    }
+
+    id = tree.add(parent, Entry { ..each_entry, name: names[names.size - 1] })
+    if each_entry.metadata.kind is :folder and each_entry.name != unlisted.bytes {
+      tree.mark_listed(id)
+    }
+  }
+
+  tree
+}

@@ -1,0 +1,58 @@
+// What was seen of an upload, held in memory so that judging it never touches the disk.
+import unix { Metadata }
+
+// An entry's position in its tree.
+pub type Id = Size
+
+// The upload's own folder.
+pub const top: Id = 0
+
+// A file, a folder, a link or a special file. Names and targets are bytes, as they are in Linux.
+pub data Entry {
+  name: List<u8>,
+  metadata: Metadata,
+  target: List<u8> = [],  // of a symbolic link
+  has_capabilities: Bool = false,
+}
+
+// An entry, and its place in the tree.
+pub data Node {
+  entry: Entry,
+  parent: Id? = none,
+  depth: Size = 0,
+  children: Map<List<u8>, Id> = Map(),
+  is_listed: Bool = false,  // whether it's a folder, and `children` has all that it holds
+}
+
+pub type Tree { pub readonly nodes: List<Node> }
+
+pub fn Tree.new(metadata: Metadata) -> Tree {
+  Tree { nodes: [Node { entry: Entry { name: [], metadata } }] }
+}
+
+pub fn Tree.add(edit self, parent: Id, take entry: Entry) -> Id {
+  id = @nodes.size
+  @nodes[parent].children[entry.name] = id
+  @nodes.push(Node { entry, parent, depth: @nodes[parent].depth + 1 })
+  id
+}
+
+pub fn Tree.mark_listed(edit self, folder: Id) { @nodes[folder].is_listed = true }
+
+// Whether the tree has every name that's in the upload.
+pub fn Tree.is_complete(self) -> Bool {
+  @nodes.all(node => node.is_listed or node.entry.metadata.kind is not :folder)
+}
+
+// The path from the top, whose own path is ".".
+pub fn Tree.path(self, id: Id) -> List<u8> {
+  if id == top { return ['.'] }
+
+  var names = List<List<u8>>(), at = id
+  while @nodes[at].parent is some(parent) {
+    names.push(@nodes[at].entry.name)
+    at = parent
+  }
+
+  names.reversed().join("/")
+}
