@@ -1,0 +1,36 @@
+import ./samples { file, folder, plain, tree_of }
+import ./trees { Entry, top }
+
+test "an upload with no findings is accepted" { expect render(tree_of([]), []) == "accept\n" }
+
+test "the worst reason decides, and each has its smallest example" {
+  tree = tree_of([folder("d"), file("d/x"), file("long"), file("ab")])
+  deep = Finding { reason: :too_deep, at: 1, detail: "why" }
+  expect render(tree, [deep]) == "review\n  review: depth budget exhausted: \"d\" (why)\n"
+
+  var findings: List<Finding> = [deep]
+  for at in 2..=4 { findings.push(Finding { reason: :special_file, at }) }
+  expect render(tree, findings).lines() == [
+    "reject",
+    `  reject: special file: "ab", and 2 more`,
+    `  review: depth budget exhausted: "d" (why)`,
+  ]
+}
+
+test "a name is escaped, and a long one is shortened" {
+  expect quote([0x1b, '\n', '"', '\\', 0xff, 'a']) == `"\x1b\x0a\"\\\xffa"`
+
+  (start, end) = ("a".repeat(40), "z".repeat(40))
+  expect quote("{start}{end}") == "\"{start}{end}\""
+  expect quote("{start}-{end}") == "\"{start}\"...\"{end}\""
+}
+
+test "no name forges a line or makes a long one" (part: List<u8>, copies: u8, reason: Reason) {
+  var tree = tree_of([])
+  name = List.filled(Int(copies), part).join("")
+  at = tree.add(top, Entry { name, metadata: plain(:file) })
+
+  report = render(tree, [Finding { reason, at }])
+  expect report.bytes.filter(byte => byte is not ' '..='~') == "\n\n".bytes
+  expect report.size < 400
+}

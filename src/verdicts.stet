@@ -1,0 +1,36 @@
+// The reasons not to accept an upload, and the verdict that they add up to.
+import ./trees { Id }
+
+// The exit codes avoid 1 and 2, so that a run that went wrong isn't taken for a verdict.
+pub table Verdict | exit_code: u8 {
+  accept          | 0
+  review          | 3
+  reject          | 4
+}
+
+// A report lists its reasons in this order.
+pub table Reason   | rejects: Bool | title: Str {
+  special_file     | true          | "special file"
+  too_deep         | false         | "depth budget exhausted"
+  too_many_entries | false         | "entry budget exhausted"
+  out_of_time      | false         | "time budget exhausted"
+  changed          | false         | "changed during inspection"
+  unreadable       | false         | "couldn't be examined"
+}
+
+// One occurrence of a reason.
+pub data Finding {
+  reason: Reason,
+  at: Id,
+  // A few words of the inspector's own. They're printed as they are, so no name goes here.
+  detail: Text = "",
+}
+
+pub fn decide(findings: [Finding]) -> Verdict {
+  claim (result is :accept) == findings.is_empty()
+  claim (result is :reject) == findings.any(finding => finding.reason.rejects)
+  claim (result.exit_code == 0) == findings.is_empty()
+
+  if findings.is_empty() { return :accept }
+  if findings.any(finding => finding.reason.rejects) { :reject } else { :review }
+}
