@@ -11,6 +11,7 @@ pub table Verdict | exit_code: u8 {
 // A report lists its reasons in this order.
 pub table Reason   | rejects: Bool | title: Str {
   special_file     | true          | "special file"
+  mount_point      | true          | "mount point"
   too_deep         | false         | "depth budget exhausted"
   too_many_entries | false         | "entry budget exhausted"
   out_of_time      | false         | "time budget exhausted"

@@ -1,0 +1,66 @@
+// The inspector's only contact with the disk.
+//
+// Only the top folder is found by its path. Every other call takes one name in a folder that's
+// already open, and follows no link, so no swap can redirect it.
+import file_details
+import io { Folder }
+import system
+import unix { Metadata }
+import ./trees { Entry }
+
+// Opens the upload's folder, which mustn't be a link itself.
+pub fn open_top(path: Path) -> Folder {
+  seen = metadata_at(path)
+  if seen.kind is :link { fail io.error(path, :link) }
+  if seen.kind is not :folder { fail io.error(path, :not_folder) }
+
+  folder = Folder.open_to_read(path)
+  if not metadata_of(folder).is_same_file(seen) { fail io.error(path, :changed) }
+  folder
+}
+
+// Opens a folder that was just examined.
+pub fn open_folder(parent: Folder, entry: Entry) -> Folder {
+  folder = parent.subfolder(system.decode_file_name(entry.name))
+  if not metadata_of(folder).is_same_file(entry.metadata) { fail folder.error("", :changed) }
+  folder
+}
+
+pub fn metadata_at(path: Path) -> Metadata {
+  file_details.metadata(path, follow: false) else fail io.error(path, :missing)
+}
+
+pub fn metadata_of(folder: Folder) -> Metadata { file_details.metadata_of(folder) }
+
+pub fn metadata_in(folder: Folder, name: [u8]) -> Metadata {
+  text = system.decode_file_name(name)
+  file_details.metadata_in(folder, text) else fail folder.error(text, :missing)
+}
+
+// Returns a folder's next few names, and none of them after the last. The library's own listings
+// and walks read a whole folder at once, however large it is.
+pub fn next_names(folder: Folder) -> List<List<u8>> {
+  match FileInfo.read_names(folder.handle, start: false) {
+    :ok(entries) => entries.map(entry => entry.name)
+    :failed(reason) => fail folder.error("", reason)
+  }
+}
+
+pub fn examine(folder: Folder, name: [u8]) -> Entry {
+  text = system.decode_file_name(name)
+  var entry = Entry { name, metadata: metadata_in(folder, name) }
+  if entry.metadata.kind is :link { entry.target = file_details.link_target_in(folder, text) }
+  entry
+}
+
+// A bind mount can share its parent's device, so the mount's id counts too, where Linux gives one.
+pub data Mount { device: Int, id: Int? }
+
+pub fn mount_of(folder: Folder) -> Mount {
+  device = metadata_of(folder).device
+  match FileInfo.id_of(folder.handle) {
+    :ok(identity) => Mount { device, id: identity.mount }
+    :unsupported => Mount { device, id: none }
+    :failed(reason) => fail folder.error("", reason)
+  }
+}

@@ -1,0 +1,26 @@
+// One inspection, from opening the upload to the list of what's wrong with it.
+import ./budgets { Budgets, Deadline, OutOfTime }
+import ./handles
+import ./trees { Tree, top }
+import ./verdicts { Finding }
+import ./walking
+
+pub data Policy { budgets: Budgets }
+pub data Inspection { tree: Tree, findings: List<Finding> }
+
+// Fails only if the upload's own folder can't be read.
+pub fn inspect(path: Path, policy: Policy) -> Inspection {
+  time = policy.budgets.time
+  deadline = Deadline.after(time)
+  upload = handles.open_top(path)
+  var tree = Tree.new(handles.metadata_of(upload)), findings = List<Finding>()
+
+  {
+    walking.walk(upload, policy.budgets, deadline, edit tree, edit findings)
+    deadline.check()
+  } catch OutOfTime(_) {
+    findings.push(Finding { reason: :out_of_time, at: top, detail: "the limit is {time}" })
+  }
+
+  Inspection { tree, findings }
+}

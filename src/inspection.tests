@@ -1,0 +1,87 @@
+// Inspects uploads on a fake disk.
+import file_details
+import io
+import system { FakeDisk }
+import ./report
+
+with Fs, Disk, FileInfo, FileControl = FakeDisk.new()
+
+fn policy(depth: Size = 9, entries: Size = 99, time: Duration = 1m) -> Policy {
+  Policy { budgets: Budgets { depth, entries, time } }
+}
+
+// Makes an upload of 5 entries, 3 deep, with a folder beside it that it has no business in.
+fn make_upload() {
+  for path in ["up/a/b/c", "up/a/d", "up/e", "outside/secret"] { Fs.write_file(path, "text") }
+}
+
+fn reported(limits: Policy = policy()) -> List<Text> {
+  Inspection { tree, findings } = inspect("up", limits)
+  report.render(tree, findings).lines().map(line => copy line.trim())
+}
+
+test "an upload that just fits its budgets is accepted" {
+  make_upload()
+  expect reported(policy(depth: 3, entries: 5)) == ["accept"]
+  expect Fs.open_count() == 0
+}
+
+test "an upload that exhausts a budget goes to review" {
+  make_upload()
+  expect reported(policy(depth: 2))
+    == ["review", `review: depth budget exhausted: "a/b" (the limit is 2)`]
+  expect reported(policy(entries: 4))
+    == ["review", `review: entry budget exhausted: "a/b" (the limit is 4)`]
+  expect reported(policy(time: 0s))
+    == ["review", `review: time budget exhausted: "." (the limit is 0s)`]
+}
+
+test "the walk keeps to any budgets, and says when it left something out" {
+  make_upload()
+  (depth, entries) = (each(0..5), each(0..7))
+  Inspection { tree, findings } = inspect("up", policy(depth, entries))
+
+  expect tree.nodes.size - 1 <= entries and tree.nodes.all(node => node.depth <= depth)
+  expect findings.is_empty() == (depth >= 3 and entries >= 5)
+  expect tree.is_complete() == findings.is_empty()
+}
+
+test "a huge folder isn't listed to its end" {
+  for number in 0..2000 { Fs.write_file("up/{number}", "") }
+  expect inspect("up", policy(entries: 3)).tree.nodes.size == 4
+  expect FileInfo.read_names.calls.size <= 4
+  expect FileInfo.read_names.calls.all(call => call.result != :ok([]))
+}
+
+test "a folder that can't be read goes to review" {
+  make_upload()
+  file_details.chmod("up/a/b", 0)
+  expect reported() == ["review", `review: couldn't be examined: "a/b" (access is denied)`]
+}
+
+test "a mount is rejected, and isn't entered" {
+  make_upload()
+  Fs.mount("up/a")
+  expect reported() == ["reject", `reject: mount point: "a"`]
+  expect inspect("up", policy()).tree.nodes.size == 3
+}
+
+test "the upload has to be a folder, and not a link to one" {
+  make_upload()
+  file_details.make_symlink("outside", "alias")
+  expect inspect("alias", policy()) fails io.Error { reason: :link, .. }
+  expect inspect("alias/", policy()) fails io.Error { reason: :link, .. }
+  expect inspect("up/e", policy()) fails io.Error { reason: :not_folder, .. }
+  expect inspect("nothing", policy()) fails io.Error { reason: :missing, .. }
+}
+
+test "an upload isn't accepted if any one call to the disk fails" {
+  make_upload()
+  call = each(0..=99)
+  Fs.failing_calls = [call]
+  is_accepted = inspect("up", policy()).findings.is_empty() catch _ { false }
+
+  has_failed = Fs.failing_calls.is_empty()
+  expect is_accepted == not has_failed
+  if call == 99 { expect not has_failed }  // So no call was left out.
+}

@@ -1,0 +1,115 @@
+// Reads an upload into a tree, as far as the budgets allow.
+import io { Folder }
+import system { FsError }
+import ./budgets { Budgets, Deadline }
+import ./handles { Mount }
+import ./trees { Id, Tree, top }
+import ./verdicts { Finding }
+
+// An open folder, with the names in it that haven't been examined yet, the next one last.
+type Visit { id: Id, folder: Folder, names: List<List<u8>>, is_whole: Bool }
+
+type Walk {
+  budgets: Budgets,
+  deadline: Deadline,
+  mount: Mount,
+  // A name is charged when it's listed, which also limits those that wait in `visits`.
+  names_left: Size,
+  visits: List<Visit> = [],  // from the top down
+}
+
+// Adds what's in `upload` to a new tree, depth first, and in byte order within each folder. There's
+// a finding for whatever is left out. If time runs out, it fails, and what it has added stays.
+pub fn walk(
+  take upload: Folder,
+  budgets: Budgets,
+  deadline: Deadline,
+  edit tree: Tree,
+  edit findings: List<Finding>,
+) {
+  var state = Walk {
+    budgets,
+    deadline,
+    mount: handles.mount_of(upload),
+    names_left: budgets.entries,
+  }
+
+  state.enter(upload, top, edit findings)
+
+  while state.visits.size > 0 {
+    deadline.check()
+    state.advance(edit tree, edit findings)
+  }
+}
+
+// Examines the next name in the deepest open folder, or leaves that folder.
+fn Walk.advance(edit self, edit tree: Tree, edit findings: List<Finding>) {
+  edit visit = @visits[@visits.size - 1]
+  name = visit.names.pop() else {
+    if visit.is_whole { tree.mark_listed(visit.id) }
+    _ = @visits.pop()
+    return
+  }
+
+  entry = handles.examine(visit.folder, name) catch e {
+    findings.push(failure_at(visit.id, e.reason))
+    visit.is_whole = false
+    return
+  }
+
+  id = tree.add(visit.id, entry)
+  if entry.metadata.kind is :folder {
+    @enter(handles.open_folder(visit.folder, entry), id, edit findings) catch io.Error(e) {
+      findings.push(failure_at(id, e.reason))
+    }
+  }
+}
+
+fn Walk.enter(edit self, take folder: Folder, id: Id, edit findings: List<Finding>) {
+  if handles.mount_of(folder) != @mount {
+    findings.push(Finding { reason: :mount_point, at: id })
+    return
+  }
+
+  is_deepest = @visits.size >= @budgets.depth
+  room = if is_deepest { 0 } else { @names_left }
+  (names, is_whole) = list_up_to(folder, room, @deadline)
+  if not is_whole {
+    findings.push(
+      if is_deepest {
+        Finding { reason: :too_deep, at: id, detail: "the limit is {@budgets.depth}" }
+      } else {
+        Finding { reason: :too_many_entries, at: id, detail: "the limit is {@budgets.entries}" }
+      }
+    )
+  }
+
+  @names_left -= names.size
+  @visits.push(Visit { id, folder, names, is_whole })
+}
+
+// Returns at most `room` names in descending order, and whether they're all that the folder has.
+fn list_up_to(folder: Folder, room: Size, deadline: Deadline) -> (List<List<u8>>, Bool) {
+  var names = List<List<u8>>()
+  while names.size <= room {
+    deadline.check()
+    batch = handles.next_names(folder)
+    if batch.is_empty() { break }
+    names.append(batch)
+  }
+
+  is_whole = names.size <= room
+  names.sort()
+  names.truncate(room)
+  names.reverse()
+  (names, is_whole)
+}
+
+// A name that has gone, or isn't of the kind that it was a moment ago, has changed.
+pub fn failure_at(id: Id, cause: FsError) -> Finding {
+  if cause is :missing | :changed | :link | :not_folder | :is_folder | :not_file {
+    Finding { reason: :changed, at: id }
+  } else {
+    Finding { reason: :unreadable, at: id, detail: "{cause}" }
+  }
+}
