@@ -46,11 +46,21 @@ pub fn next_names(folder: Folder) -> List<List<u8>> {
   }
 }
 
-pub fn examine(folder: Folder, name: [u8]) -> Entry {
-  text = system.decode_file_name(name)
-  var entry = Entry { name, metadata: metadata_in(folder, name) }
-  if entry.metadata.kind is :link { entry.target = file_details.link_target_in(folder, text) }
-  entry
+// Adds what an entry's metadata doesn't say. No contents are read, and no special file is opened.
+pub fn read_details(folder: Folder, edit entry: Entry) {
+  name = system.decode_file_name(entry.name)
+  if entry.metadata.kind is :link {
+    entry.target = file_details.link_target_in(folder, name)
+  } else if entry.metadata.kind is :file {
+    entry.has_capabilities = has_capabilities(folder, name, entry.metadata)
+  }
+}
+
+// Capabilities give a program privileges as a setuid bit does, but are kept in an attribute.
+fn has_capabilities(folder: Folder, name: Str, seen: Metadata) -> Bool {
+  file = folder.open(name)
+  if not file_details.metadata_of(file).is_same_file(seen) { fail file.error(:changed) }
+  file_details.attributes(file).any(attribute => attribute == "security.capability".bytes)
 }
 
 // A bind mount can share its parent's device, so the mount's id counts too, where Linux gives one.

@@ -1,11 +1,12 @@
 // One inspection, from opening the upload to the list of what's wrong with it.
 import ./budgets { Budgets, Deadline, OutOfTime }
 import ./handles
+import ./hazards
 import ./trees { Tree, top }
 import ./verdicts { Finding }
 import ./walking
 
-pub data Policy { budgets: Budgets }
+pub data Policy { budgets: Budgets, max_holes: Int }
 pub data Inspection { tree: Tree, findings: List<Finding> }
 
 // Fails only if the upload's own folder can't be read.
@@ -22,5 +23,7 @@ pub fn inspect(path: Path, policy: Policy) -> Inspection {
     findings.push(Finding { reason: :out_of_time, at: top, detail: "the limit is {time}" })
   }
 
+  // This is quick, so it's done even when time has run out: padding shouldn't hide what was seen.
+  findings.append(hazards.find(tree, policy.max_holes))
   Inspection { tree, findings }
 }

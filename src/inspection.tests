@@ -7,7 +7,7 @@ import ./report
 with Fs, Disk, FileInfo, FileControl = FakeDisk.new()
 
 fn policy(depth: Size = 9, entries: Size = 99, time: Duration = 1m) -> Policy {
-  Policy { budgets: Budgets { depth, entries, time } }
+  Policy { budgets: Budgets { depth, entries, time }, max_holes: 1 << 20 }
 }
 
 // Makes an upload of 5 entries, 3 deep, with a folder beside it that it has no business in.
@@ -57,6 +57,22 @@ test "a folder that can't be read goes to review" {
   make_upload()
   file_details.chmod("up/a/b", 0)
   expect reported() == ["review", `review: couldn't be examined: "a/b" (access is denied)`]
+}
+
+test "a file with capabilities is rejected" {
+  Fs.write_file("up/ping", "")
+  FileInfo.read_attributes.answer_next(:ok(["user.note".bytes, "security.capability".bytes]))
+  expect reported() == ["reject", `reject: file with capabilities: "ping"`]
+}
+
+test "a file that can't be opened is still judged by its mode" {
+  Fs.write_file("up/run", "")
+  file_details.chmod("up/run", 0o4111)
+  expect reported() == [
+    "reject",
+    `reject: setuid or setgid file: "run" (mode 4111)`,
+    `review: couldn't be examined: "run" (access is denied)`,
+  ]
 }
 
 test "a mount is rejected, and isn't entered" {

@@ -3,6 +3,8 @@
 // Inspects an unpacked add-on, prints the verdict with its reasons, and exits with its code.
 import cli
 import io
+import settings { SizeBase }
+import tasks
 import ./budgets { Budgets }
 import ./inspection { Inspection, Policy }
 import ./report
@@ -17,12 +19,25 @@ data Options {
   max_depth: Size = 32,        // how many levels deep an entry may be
   max_entries: Size = 50_000,  // how many files, folders and links there may be
   max_time: Duration = 30s,    // how long the inspection may take
+  // how many bytes of holes sparse files may have, such as 64M
+  max_holes: ByteCount = ByteCount { bytes: 256 << 20 },
 }
 
 Options is cli.Cli { upload as "UPLOAD" }
 
+data ByteCount { bytes: Int }
+
+ByteCount is Shown, FromText {
+  misfit = "must be a size, such as 4096 or 64M"
+  fn text(self) -> Text { "{@bytes}" }
+  fn read(text: Str) -> ByteCount? { ByteCount { bytes: try SizeBase.binary.parse_size(text) } }
+}
+
 fn Options.policy(self) -> Policy {
-  Policy { budgets: Budgets { depth: @max_depth, entries: @max_entries, time: @max_time } }
+  Policy {
+    budgets: Budgets { depth: @max_depth, entries: @max_entries, time: @max_time },
+    max_holes: @max_holes.bytes,
+  }
 }
 
 fn main() -> u8 {
@@ -31,7 +46,11 @@ fn main() -> u8 {
 }
 
 fn run(options: Options) -> u8 {
-  Inspection { tree, findings } = inspection.inspect(options.upload.path(), options.policy())
+  // Without this limit, opening a file that another program has leased could block for a minute.
+  Inspection { tree, findings } = tasks.limit_waits(options.max_time, () => {
+    inspection.inspect(options.upload.path(), options.policy())
+  })
+
   io.write_stdout(report.render(tree, findings))
   verdicts.decide(findings).exit_code
 }

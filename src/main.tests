@@ -28,7 +28,7 @@ test "a missing upload or a bad option gets no verdict" with scenarios {
   with_upload(() => {
     expect gate("x")
       == CommandResult { exit_code: 2, stderr: "addon-gate: \"x\": no such file or folder\n" }
-    for arguments in ["", "up --max-depth -1", "up --max-time soon"] {
+    for arguments in ["", "up --max-depth -1", "up --max-time soon", "up --max-holes -1"] {
       expect gate(arguments) is CommandResult { exit_code: 2, stdout: "", .. }
     }
   })

@@ -11,7 +11,7 @@ pub const top: Id = 0
 pub data Entry {
   name: List<u8>,
   metadata: Metadata,
-  target: List<u8> = [],  // of a symbolic link
+  target: List<u8> = [],  // of a symbolic link, unless it couldn't be read
   has_capabilities: Bool = false,
 }
 

@@ -9,14 +9,21 @@ pub table Verdict | exit_code: u8 {
 }
 
 // A report lists its reasons in this order.
-pub table Reason   | rejects: Bool | title: Str {
-  special_file     | true          | "special file"
-  mount_point      | true          | "mount point"
-  too_deep         | false         | "depth budget exhausted"
-  too_many_entries | false         | "entry budget exhausted"
-  out_of_time      | false         | "time budget exhausted"
-  changed          | false         | "changed during inspection"
-  unreadable       | false         | "couldn't be examined"
+pub table Reason      | rejects: Bool | title: Str {
+  special_file        | true          | "special file"
+  set_id              | true          | "setuid or setgid file"
+  capabilities        | true          | "file with capabilities"
+  sparse_file         | true          | "enormous sparse file"
+  outside_hard_link   | true          | "hard link to something outside"
+  mount_point         | true          | "mount point"
+  too_deep            | false         | "depth budget exhausted"
+  too_many_entries    | false         | "entry budget exhausted"
+  out_of_time         | false         | "time budget exhausted"
+  changed             | false         | "changed during inspection"
+  unreadable          | false         | "couldn't be examined"
+  unusual_mode        | false         | "unusual mode"
+  sparse_total        | false         | "sparse files that are enormous together"
+  unmatched_hard_link | false         | "hard link whose other names weren't seen"
 }
 
 // One occurrence of a reason.

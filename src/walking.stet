@@ -3,7 +3,7 @@ import io { Folder }
 import system { FsError }
 import ./budgets { Budgets, Deadline }
 import ./handles { Mount }
-import ./trees { Id, Tree, top }
+import ./trees { Entry, Id, Tree, top }
 import ./verdicts { Finding }
 
 // An open folder, with the names in it that haven't been examined yet, the next one last.
@@ -51,10 +51,16 @@ fn Walk.advance(edit self, edit tree: Tree, edit findings: List<Finding>) {
     return
   }
 
-  entry = handles.examine(visit.folder, name) catch e {
+  metadata = handles.metadata_in(visit.folder, name) catch e {
     findings.push(failure_at(visit.id, e.reason))
     visit.is_whole = false
     return
+  }
+
+  // An entry whose details can't be read is still added, so that its metadata is judged.
+  var entry = Entry { name, metadata }
+  handles.read_details(visit.folder, edit entry) catch e {
+    findings.push(failure_at(tree.nodes.size, e.reason))
   }
 
   id = tree.add(visit.id, entry)

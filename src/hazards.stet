@@ -1,0 +1,90 @@
+// Finds what's wrong with an upload from its entries' metadata alone.
+import system { FileKind }
+import unix { Metadata }
+import ./trees { Entry, Id, Tree, top }
+import ./verdicts { Finding }
+
+const set_id_bits = 0o6000
+const sticky_bit = 0o1000
+const world_writable_bit = 0o0002
+const bytes_per_block = 512
+
+// `max_holes` is how many bytes may be missing from the disk, which a plain copy would fill in.
+pub fn find(tree: Tree, max_holes: Int) -> List<Finding> {
+  var findings = List<Finding>()
+  for id, node in tree.nodes { findings.append(find_in_entry(node.entry, id, max_holes)) }
+
+  findings + find_spread_holes(tree, max_holes) + find_hard_links(tree)
+}
+
+table special_kind(kind: FileKind) -> Str? {
+  :file or :folder or :link => none
+  :pipe                     => "named pipe"
+  :socket                   => "socket"
+  :char_device              => "character device"
+  :block_device             => "block device"
+  :unknown                  => "unknown kind"
+}
+
+fn find_in_entry(entry: Entry, at: Id, max_holes: Int) -> List<Finding> {
+  Metadata { kind, mode, .. } = entry.metadata
+  var findings = List<Finding>()
+
+  if special_kind(kind) is some(detail) {
+    findings.push(Finding { reason: :special_file, at, detail })
+  } else if kind is :file and (mode & set_id_bits) != 0 {
+    findings.push(Finding { reason: :set_id, at, detail: describe_mode(mode) })
+  } else if kind is not :link and (mode & (set_id_bits | sticky_bit | world_writable_bit)) != 0 {
+    findings.push(Finding { reason: :unusual_mode, at, detail: describe_mode(mode) })
+  }
+
+  if entry.has_capabilities { findings.push(Finding { reason: :capabilities, at }) }
+
+  missing = holes(entry.metadata)
+  if missing > max_holes {
+    findings.push(Finding { reason: :sparse_file, at, detail: "{missing} bytes of holes" })
+  }
+
+  findings
+}
+
+fn describe_mode(mode: Int) -> Text { "mode {mode.to_radix(8, 4)}" }
+
+// This is an i128 because a few files' holes can add up to more than an Int holds.
+fn holes(metadata: Metadata) -> i128 {
+  if metadata.kind is not :file { return 0 }
+  max(i128(metadata.size) - i128(metadata.blocks) * bytes_per_block, 0)
+}
+
+// Catches an enormous sparse file that was cut into pieces, or given many names.
+fn find_spread_holes(tree: Tree, max_holes: Int) -> List<Finding> {
+  total = tree.nodes.map(node => holes(node.entry.metadata)).filter(size => size <= max_holes).sum()
+  if total <= max_holes { return [] }
+  [Finding { reason: :sparse_total, at: top, detail: "{total} bytes of holes" }]
+}
+
+// A file with more names than the upload holds has one outside.
+fn find_hard_links(tree: Tree) -> List<Finding> {
+  var names_inside = Map<(Int, Int), Int>()
+  for node in tree.nodes { names_inside.increment(file_key(node.entry.metadata)) }
+
+  // Otherwise the other names could be in the part that wasn't seen.
+  is_certain = tree.is_complete()
+
+  var findings = List<Finding>()
+  for id, node in tree.nodes {
+    metadata = node.entry.metadata
+    seen = names_inside.get(file_key(metadata)) else panic("every entry was counted")
+    if metadata.kind is :folder or seen >= metadata.links { continue }
+
+    findings.push(Finding {
+      reason: if is_certain { :outside_hard_link } else { :unmatched_hard_link },
+      at: id,
+      detail: "found {seen} of its {metadata.links} names",
+    })
+  }
+
+  findings
+}
+
+fn file_key(metadata: Metadata) -> (Int, Int) { (metadata.device, metadata.inode) }
