@@ -1,5 +1,7 @@
 // One inspection, from opening the upload to the list of what's wrong with it.
+import system { FileTime }
 import ./budgets { Budgets, Deadline, OutOfTime }
+import ./changes
 import ./handles
 import ./hazards
 import ./trees { Tree, top }
@@ -13,11 +15,14 @@ pub data Inspection { tree: Tree, findings: List<Finding> }
 pub fn inspect(path: Path, policy: Policy) -> Inspection {
   time = policy.budgets.time
   deadline = Deadline.after(time)
+  started = FileTime.of(Clock.now())
   upload = handles.open_top(path)
   var tree = Tree.new(handles.metadata_of(upload)), findings = List<Finding>()
 
   {
+    deadline.sleep(changes.settling_time(tree.nodes[top].entry.metadata))
     walking.walk(upload, policy.budgets, deadline, edit tree, edit findings)
+    if changes.recheck(path, tree, started, deadline) is some(change) { findings.push(change) }
     deadline.check()
   } catch OutOfTime(_) {
     findings.push(Finding { reason: :out_of_time, at: top, detail: "the limit is {time}" })

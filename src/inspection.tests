@@ -101,3 +101,14 @@ test "an upload isn't accepted if any one call to the disk fails" {
   expect is_accepted == not has_failed
   if call == 99 { expect not has_failed }  // So no call was left out.
 }
+
+// The fake disk fails the test by itself if anything is read through the link that it plants.
+test "a name that's swapped just before any lookup never leads outside" {
+  make_upload()
+  turn = each(0..=299)
+  Fs.simulate_swap_attack("up", turn)
+  is_accepted = inspect("up", policy()).findings.is_empty()
+
+  expect is_accepted == not Fs.was_swapped()
+  if turn == 299 { expect is_accepted }  // So no lookup was left out.
+}

@@ -1,7 +1,9 @@
 // Runs the real main on a simulated machine.
+import file_details
+import io
 import sim
 import tasks
-import server/scenarios { CommandResult, run_command }
+import server/scenarios { CommandResult, main_host, run_command }
 
 fn with_upload(scene: fn()) {
   scenarios.run(main, autostart: false, files: [("up/a/b", "1"), ("up/c", "2")], scene)
@@ -53,5 +55,59 @@ test "time can run out at any call to the disk" with scenarios {
       } else {
         "review\n  review: time budget exhausted: \".\" (the limit is 5s)\n"
       }
+  })
+}
+
+type Tampering = add | remove | rewrite | chmod | hard_link | add_and_remove | swap_for_link
+
+fn tamper(how: Tampering) {
+  here = io.Folder.open_to_edit(".")
+  (up, a) = (here.subfolder("up"), here.subfolder("up/a"))
+  match how {
+    :add => file_details.append("up/a/new", "", 0o644)
+    :remove => expect FileControl.remove_in(a.handle, "b") is :done
+    :rewrite => {
+      before = file_details.metadata("up/a/b", follow: false) else panic("it's in the upload")
+      :ok(file) = Disk.open(a.handle.entry("b"), :write, :default) else panic("it's writable")
+      file.write_at(0, "9")
+      file_details.set_times("up/a/b", before.modified, before.accessed)
+    }
+    :chmod => file_details.chmod("up/a/b", 0o700)
+    :hard_link => file_details.make_hard_link("up/a/b", "beside")
+    :add_and_remove => {
+      file_details.append("up/new", "", 0o644)
+      expect FileControl.remove_in(up.handle, "new") is :done
+    }
+    :swap_for_link => {
+      file_details.append("b", "", 0o644)
+      file_details.chmod("b", 0o4755)
+      expect FileControl.rename_new_in(up.handle, "a", here.handle, "moved") is :done
+      file_details.make_symlink("..", "up/a")
+    }
+  }
+}
+
+const first_walk_operation = 6
+const first_recheck_operation = 35
+
+test "an upload that changes at any point before the last look isn't accepted" with scenarios {
+  with_upload(() => {
+    how = each(Tampering.all)
+    operation = each(1..=first_recheck_operation)
+    (outcome, _) = sim.pause_at_file_operation(
+      operation,
+      1m,
+      () => gate("up"),
+      _ => {
+        // Until the disk's clock ticks, a change can't be told from one made before the run.
+        if operation < first_walk_operation { _ = tasks.sleep(10ms) }
+        main_host()
+          .edit_disk(disk => with Fs, Disk, FileInfo, FileControl = edit disk { tamper(how) })
+      },
+    )
+
+    expect outcome.exit_code != 0
+    expect outcome.stdout.contains("changed during inspection")
+    expect not outcome.stdout.contains("setuid")
   })
 }

@@ -20,6 +20,7 @@ pub table Reason      | rejects: Bool | title: Str {
   too_many_entries    | false         | "entry budget exhausted"
   out_of_time         | false         | "time budget exhausted"
   changed             | false         | "changed during inspection"
+  open_for_writing    | false         | "still open for writing"
   unreadable          | false         | "couldn't be examined"
   unusual_mode        | false         | "unusual mode"
   sparse_total        | false         | "sparse files that are enormous together"

@@ -1,0 +1,65 @@
+// Notices an upload that changes while it's being inspected.
+//
+// Linux stamps a file's change time (ctime) when its contents, mode, attributes or names change,
+// and a folder's when its entries do. Unlike the modification time, its owner can't set it back.
+import io { Folder }
+import system { FileTime }
+import unix { Metadata }
+import ./budgets { Deadline }
+import ./handles
+import ./trees { Node, Tree }
+import ./verdicts { Finding }
+import ./walking
+
+// How long to wait before the walk. Two changes within one tick of the disk's clock get the same
+// stamp, so the tick in which the inspection began has to end first. Linux ticks at least every
+// 10 ms, and a disk that keeps whole seconds at least every 2 s.
+pub fn settling_time(upload: Metadata) -> Duration {
+  if upload.changed.subsecond_nanos == 0 { 2020ms } else { 20ms }
+}
+
+// Looks at every entry again. If it finds nothing, the upload was just as `tree` has it from the
+// start of the walk until the start of this call.
+pub fn recheck(path: Path, tree: Tree, started: FileTime, deadline: Deadline) -> Finding? {
+  var folders = List<Folder>()
+  for id, node in tree.nodes {
+    deadline.check()
+    Look { metadata, has_writer } = look_again(path, node, edit folders) catch e {
+      return walking.failure_at(id, e.reason)
+    }
+
+    if has_changed(node.entry.metadata, metadata, started) {
+      return Finding { reason: :changed, at: id }
+    }
+
+    // A write through a memory mapping needn't leave a stamp.
+    if has_writer { return Finding { reason: :open_for_writing, at: id } }
+  }
+
+  none
+}
+
+data Look { metadata: Metadata, has_writer: Bool = false }
+
+// The nodes come depth first, so `folders` always begins with this one's ancestors.
+fn look_again(path: Path, node: Node, edit folders: List<Folder>) -> Look {
+  folders.truncate(node.depth)
+  parent = folders.last() else {
+    folders.push(handles.open_top(path))
+    return Look { metadata: handles.metadata_of(folders[0]) }
+  }
+
+  name = node.entry.name
+  has_writer = node.entry.metadata.kind is :file and handles.has_writer(parent, name)
+
+  // This comes second, so that it shows the work of a writer who has only just finished.
+  metadata = handles.metadata_in(parent, name)
+  if not node.children.is_empty() { folders.push(handles.open_folder(parent, node.entry)) }
+  Look { metadata, has_writer }
+}
+
+// A stamp after `started` shows a change that came before the walk reached the entry.
+fn has_changed(first: Metadata, second: Metadata, started: FileTime) -> Bool {
+  first.changed > started
+    or second != Metadata { ..first, accessed: second.accessed, blocks: second.blocks }
+}

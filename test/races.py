@@ -1,0 +1,49 @@
+#!/usr/bin/env python3
+"""Changes an upload on a real disk while the built program inspects it."""
+import ctypes
+import mmap
+import os
+import threading
+
+from gate import expect, inspect, write
+
+AT_FDCWD = -100
+RENAME_EXCHANGE = 2
+libc = ctypes.CDLL(None, use_errno=True)
+
+os.umask(0o022)
+for number in range(200):
+    write(f"up/folder/sub/{number}")
+
+# The same names outside are pipes, so a report would show if any of them had been examined.
+os.makedirs("outside/sub")
+for number in range(200):
+    os.mkfifo(f"outside/sub/{number}")
+os.symlink(os.path.abspath("outside"), "spare")
+
+
+def swap():
+    result = libc.renameat2(AT_FDCWD, b"up/folder", AT_FDCWD, b"spare", RENAME_EXCHANGE)
+    assert result == 0, os.strerror(ctypes.get_errno())
+
+
+def keep_swapping(stop):
+    while not stop.is_set():
+        swap()
+        swap()
+
+
+stop = threading.Event()
+swapper = threading.Thread(target=keep_swapping, args=[stop], daemon=True)
+swapper.start()
+reports = ["\n".join(inspect("up")) for _ in range(150)]
+assert swapper.is_alive()
+stop.set()
+swapper.join()
+assert not any("special file" in report for report in reports), reports
+assert any("changed during inspection" in report for report in reports), reports
+expect(inspect("up"), "accept")
+
+# A mapping can change a file at any moment without leaving a stamp.
+with open("up/folder/sub/7", "r+b") as file, mmap.mmap(file.fileno(), 0):
+    expect(inspect("up"), "review", 'review: still open for writing: "folder/sub/7"')
