@@ -1,11 +1,12 @@
 // The inspector's only contact with the disk.
 //
-// Only the top folder is found by its path. Every other call takes one name in a folder that's
-// already open, and follows no link, so no swap can redirect it.
+// Only the top folder is opened by its path. All else is examined by one name in a folder that's
+// already open, and no link is followed, so no swap can redirect it.
 import file_details
 import io { Folder }
 import system
-import unix { Metadata }
+import tasks
+import unix { Change, Metadata, Watcher }
 import ./trees { Entry }
 
 // Opens the upload's folder, which mustn't be a link itself.
@@ -77,5 +78,35 @@ pub fn mount_of(folder: Folder) -> Mount {
     :ok(identity) => Mount { device, id: identity.mount }
     :unsupported => Mount { device, id: none }
     :failed(reason) => fail folder.error("", reason)
+  }
+}
+
+pub fn open_watcher() -> Watcher {
+  match take Watch.open() {
+    :ok(watcher) => watcher
+    :failed(reason) => fail reason
+  }
+}
+
+// Watches the entry at `relative`, and returns the id that its changes will carry. Linux only
+// takes a path for this, and `inside` keeps a link on that path from leading out of the upload.
+pub fn watch(watcher: Watcher, upload: Path, relative: [u8]) -> Int {
+  text = system.decode_file_name(relative)
+  path = if text == "." { upload } else { upload.inside(text) else panic("its names were listed") }
+  match Watch.add(watcher, path) {
+    :ok(id) => id
+    :failed(reason) => fail reason
+  }
+}
+
+// A watcher can't be polled, so this waits for a moment if nothing has changed.
+pub fn first_change(watcher: Watcher) -> Change? {
+  match tasks.limit_waits(5ms, () => Watch.read(watcher)) {
+    :ok(changes) => changes[0]
+    :timed_out => none
+    :failed(reason) => fail reason
+    // On a busy machine the moment can be over before the read begins.
+    :canceled if not tasks.is_canceled() => first_change(watcher)
+    :canceled | :malformed => fail system.FsError.canceled
   }
 }

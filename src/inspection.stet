@@ -22,7 +22,15 @@ pub fn inspect(path: Path, policy: Policy) -> Inspection {
   {
     deadline.sleep(changes.settling_time(tree.nodes[top].entry.metadata))
     walking.walk(upload, policy.budgets, deadline, edit tree, edit findings)
-    if changes.recheck(path, tree, started, deadline) is some(change) { findings.push(change) }
+
+    // Watches are scarce, so they're only spent on an upload that could still be accepted.
+    change = if findings.is_empty() {
+      changes.watch_and_recheck(path, tree, started, deadline)
+    } else {
+      changes.recheck(path, tree, started, deadline)
+    }
+
+    if change is some(found) { findings.push(found) }
     deadline.check()
   } catch OutOfTime(_) {
     findings.push(Finding { reason: :out_of_time, at: top, detail: "the limit is {time}" })

@@ -1,10 +1,11 @@
 // Inspects uploads on a fake disk.
 import file_details
 import io
-import system { FakeDisk }
+import system { Disks, FakeDisk }
+import unix { FakeWatch }
 import ./report
 
-with Fs, Disk, FileInfo, FileControl = FakeDisk.new()
+with Fs, Disk, FileInfo, FileControl, Disks = FakeDisk.new(), Watch = FakeWatch.new()
 
 fn policy(depth: Size = 9, entries: Size = 99, time: Duration = 1m) -> Policy {
   Policy { budgets: Budgets { depth, entries, time }, max_holes: 1 << 20 }
@@ -73,6 +74,15 @@ test "a file that can't be opened is still judged by its mode" {
     `reject: setuid or setgid file: "run" (mode 4111)`,
     `review: couldn't be examined: "run" (access is denied)`,
   ]
+}
+
+test "an upload that can't be watched, or whose changes were lost, goes to review" {
+  make_upload()
+  Watch.read.answer_next(:ok([unix.Change { id: -1, kind: :events_lost }]))
+  expect reported() == ["review", `review: changed during inspection: "."`]
+
+  Fs.max_watches = 2
+  expect inspect("up", policy()).findings.map(finding => finding.reason) == [:unwatched]
 }
 
 test "a mount is rejected, and isn't entered" {

@@ -21,6 +21,7 @@ pub table Reason      | rejects: Bool | title: Str {
   out_of_time         | false         | "time budget exhausted"
   changed             | false         | "changed during inspection"
   open_for_writing    | false         | "still open for writing"
+  unwatched           | false         | "couldn't be watched for changes"
   unreadable          | false         | "couldn't be examined"
   unusual_mode        | false         | "unusual mode"
   sparse_total        | false         | "sparse files that are enormous together"

@@ -9,6 +9,9 @@ from gate import expect, inspect, write
 
 AT_FDCWD = -100
 RENAME_EXCHANGE = 2
+# The runtime says this when it refuses to set a watch through the link that was swapped in.
+REFUSED_WATCH = r"(A link that points outside its folder was denied.*\n)?"
+
 libc = ctypes.CDLL(None, use_errno=True)
 
 os.umask(0o022)
@@ -36,7 +39,7 @@ def keep_swapping(stop):
 stop = threading.Event()
 swapper = threading.Thread(target=keep_swapping, args=[stop], daemon=True)
 swapper.start()
-reports = ["\n".join(inspect("up")) for _ in range(150)]
+reports = ["\n".join(inspect("up", stderr=REFUSED_WATCH)) for _ in range(150)]
 assert swapper.is_alive()
 stop.set()
 swapper.join()
