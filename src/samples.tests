@@ -1,6 +1,7 @@
 // Builds trees for tests that need no disk.
 import system { FileKind, FileTime }
 import unix { Metadata }
+import ./install { InstallFolder }
 import ./trees { Entry, Tree, top }
 
 // The metadata of an ordinary entry.
@@ -25,6 +26,14 @@ pub fn plain(kind: FileKind) -> Metadata {
 pub fn entry(path: Str, metadata: Metadata) -> Entry { Entry { name: path.bytes, metadata } }
 pub fn file(path: Str) -> Entry { entry(path, plain(:file)) }
 pub fn folder(path: Str) -> Entry { entry(path, plain(:folder)) }
+
+pub fn link(path: Str, target: Str) -> Entry {
+  Entry { ..entry(path, plain(:link)), target: target.bytes }
+}
+
+pub fn install_folder() -> InstallFolder {
+  InstallFolder.read("/opt/chat") else panic("it's valid")
+}
 
 // Each entry's name is its whole path, and it comes after its folder. Every folder counts as
 // listed, except the one at `unlisted`.

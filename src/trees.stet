@@ -1,4 +1,5 @@
 // What was seen of an upload, held in memory so that judging it never touches the disk.
+import system { FileKind }
 import unix { Metadata }
 
 // An entry's position in its tree.
@@ -38,6 +39,8 @@ pub fn Tree.add(edit self, parent: Id, take entry: Entry) -> Id {
 }
 
 pub fn Tree.mark_listed(edit self, folder: Id) { @nodes[folder].is_listed = true }
+
+pub fn Tree.kind(self, id: Id) -> FileKind { @nodes[id].entry.metadata.kind }
 
 // Whether the tree has every name that's in the upload.
 pub fn Tree.is_complete(self) -> Bool {
