@@ -4,11 +4,13 @@ import ./budgets { Budgets, Deadline, OutOfTime }
 import ./changes
 import ./handles
 import ./hazards
+import ./install { InstallFolder }
+import ./links
 import ./trees { Tree, top }
 import ./verdicts { Finding }
 import ./walking
 
-pub data Policy { budgets: Budgets, max_holes: Int }
+pub data Policy { install: InstallFolder, budgets: Budgets, max_holes: Int }
 pub data Inspection { tree: Tree, findings: List<Finding> }
 
 // Fails only if the upload's own folder can't be read.
@@ -22,6 +24,7 @@ pub fn inspect(path: Path, policy: Policy) -> Inspection {
   {
     deadline.sleep(changes.settling_time(tree.nodes[top].entry.metadata))
     walking.walk(upload, policy.budgets, deadline, edit tree, edit findings)
+    links.judge(tree, policy.install, deadline, edit findings)
 
     // Watches are scarce, so they're only spent on an upload that could still be accepted.
     change = if findings.is_empty() {

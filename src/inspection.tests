@@ -4,11 +4,16 @@ import io
 import system { Disks, FakeDisk }
 import unix { FakeWatch }
 import ./report
+import ./samples
 
 with Fs, Disk, FileInfo, FileControl, Disks = FakeDisk.new(), Watch = FakeWatch.new()
 
 fn policy(depth: Size = 9, entries: Size = 99, time: Duration = 1m) -> Policy {
-  Policy { budgets: Budgets { depth, entries, time }, max_holes: 1 << 20 }
+  Policy {
+    install: samples.install_folder(),
+    budgets: Budgets { depth, entries, time },
+    max_holes: 1 << 20,
+  }
 }
 
 // Makes an upload of 5 entries, 3 deep, with a folder beside it that it has no business in.

@@ -1,4 +1,4 @@
-// addon-gate UPLOAD
+// addon-gate UPLOAD --install-at FOLDER
 //
 // Inspects an unpacked add-on, prints the verdict with its reasons, and exits with its code.
 import cli
@@ -7,6 +7,7 @@ import settings { SizeBase }
 import tasks
 import ./budgets { Budgets }
 import ./inspection { Inspection, Policy }
+import ./install { InstallFolder }
 import ./report
 import ./verdicts
 
@@ -16,6 +17,7 @@ const no_verdict: u8 = 2
 // there's no verdict.
 data Options {
   upload: cli.File,            // the folder that the add-on was unpacked into
+  install_at: InstallFolder,   // the absolute path that UPLOAD will have once installed
   max_depth: Size = 32,        // how many levels deep an entry may be
   max_entries: Size = 50_000,  // how many files, folders and links there may be
   max_time: Duration = 30s,    // how long the inspection may take
@@ -23,7 +25,9 @@ data Options {
   max_holes: ByteCount = ByteCount { bytes: 256 << 20 },
 }
 
-Options is cli.Cli { upload as "UPLOAD" }
+Options is cli.Cli {
+  upload as "UPLOAD", install_at as "--install-at FOLDER", max_holes as "--max-holes SIZE"
+}
 
 data ByteCount { bytes: Int }
 
@@ -35,6 +39,7 @@ ByteCount is Shown, FromText {
 
 fn Options.policy(self) -> Policy {
   Policy {
+    install: @install_at,
     budgets: Budgets { depth: @max_depth, entries: @max_entries, time: @max_time },
     max_holes: @max_holes.bytes,
   }

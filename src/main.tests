@@ -9,7 +9,7 @@ fn with_upload(scene: fn()) {
   scenarios.run(main, autostart: false, files: [("up/a/b", "1"), ("up/c", "2")], scene)
 }
 
-fn gate(arguments: Str) -> CommandResult { run_command(arguments) }
+fn gate(arguments: Str) -> CommandResult { run_command("{arguments} --install-at /opt/chat") }
 
 test "the verdict is printed, and is the exit code" with scenarios {
   with_upload(() => {
@@ -30,6 +30,7 @@ test "a missing upload or a bad option gets no verdict" with scenarios {
   with_upload(() => {
     expect gate("x")
       == CommandResult { exit_code: 2, stderr: "addon-gate: \"x\": no such file or folder\n" }
+    expect run_command(each("up", "up --install-at chat")).exit_code == 2
     for arguments in ["", "up --max-depth -1", "up --max-time soon", "up --max-holes -1"] {
       expect gate(arguments) is CommandResult { exit_code: 2, stdout: "", .. }
     }

@@ -1,5 +1,5 @@
 // Words an inspection for a moderator. Its size doesn't grow with the upload's.
-import ./trees { Tree }
+import ./trees { Id, Tree }
 import ./verdicts { Finding, Reason }
 
 // A longer path or target is shown by this many bytes from each end.
@@ -26,9 +26,19 @@ fn example_size(tree: Tree, finding: Finding) -> (Int, Int) {
 }
 
 fn example(tree: Tree, finding: Finding) -> Text {
-  var text = quote(tree.path(finding.at))
+  var text = describe(tree, finding.at)
+  if not finding.via.is_empty() {
+    text.add(", through {finding.via.map(link => describe(tree, link)).join(", ")}")
+  }
+
   if not finding.detail.is_empty() { text.add(" ({finding.detail})") }
   text
+}
+
+fn describe(tree: Tree, id: Id) -> Text {
+  path = quote(tree.path(id))
+  target = tree.nodes[id].entry.target
+  if target.is_empty() { path } else { "{path} -> {quote(target)}" }
 }
 
 fn quote(bytes: [u8]) -> Text {

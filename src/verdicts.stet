@@ -10,6 +10,7 @@ pub table Verdict | exit_code: u8 {
 
 // A report lists its reasons in this order.
 pub table Reason      | rejects: Bool | title: Str {
+  escaping_link       | true          | "link leaves the add-on"
   special_file        | true          | "special file"
   set_id              | true          | "setuid or setgid file"
   capabilities        | true          | "file with capabilities"
@@ -26,6 +27,9 @@ pub table Reason      | rejects: Bool | title: Str {
   unusual_mode        | false         | "unusual mode"
   sparse_total        | false         | "sparse files that are enormous together"
   unmatched_hard_link | false         | "hard link whose other names weren't seen"
+  broken_link         | false         | "link to nothing"
+  looping_link        | false         | "link loops, or passes through too many"
+  unresolved_link     | false         | "link into a part that wasn't seen"
 }
 
 // One occurrence of a reason.
@@ -34,6 +38,7 @@ pub data Finding {
   at: Id,
   // A few words of the inspector's own. They're printed as they are, so no name goes here.
   detail: Text = "",
+  via: List<Id> = [],  // for a link, the first few others that it passes through
 }
 
 pub fn decide(findings: [Finding]) -> Verdict {

@@ -6,12 +6,12 @@ import subprocess
 EXIT_CODES = {"accept": 0, "review": 3, "reject": 4}
 
 
-def inspect(upload, *options, stderr=""):
+def inspect(upload, *options, install_at="/opt/chat", stderr=""):
     """Returns the report's lines, once its verdict has been checked against the exit code.
 
     Standard error has to match the pattern `stderr`.
     """
-    command = [os.environ["PROGRAM"], upload, *options]
+    command = [os.environ["PROGRAM"], upload, "--install-at", install_at, *options]
     done = subprocess.run(command, capture_output=True, text=True, timeout=120)
     lines = [line.strip() for line in done.stdout.splitlines()]
     assert lines and done.returncode == EXIT_CODES[lines[0]], done

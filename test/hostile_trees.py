@@ -74,3 +74,15 @@ with open("leased/file") as held:
     report = inspect("leased", "--max-time", "1s")
     assert time.monotonic() - started < 10
 expect(report[:2], "review", 'review: time budget exhausted: "." (the limit is 1s)')
+
+# Where a link leads today, in the holding folder, doesn't count.
+write("absolute/lib")
+os.symlink("/opt/chat/lib", "absolute/x")
+expect(inspect("absolute", install_at="/opt/chat"), "accept")
+expect(
+    inspect("absolute", install_at="/opt/other"),
+    "reject",
+    'reject: link leaves the add-on: "x" -> "/opt/chat/lib"',
+)
+os.symlink(os.path.abspath("absolute/lib"), "absolute/y")
+expect(inspect("absolute")[:1], "reject")

@@ -1,0 +1,42 @@
+// Judges each symbolic link by where it would lead after installation.
+import ./budgets { Deadline }
+import ./install { InstallFolder }
+import ./resolving { Resolver, Route, max_hops }
+import ./trees { Id, Tree }
+import ./verdicts { Finding, Reason }
+
+// Reading the clock costs more than following a name.
+const polls_per_check = 4096
+
+pub fn judge(tree: Tree, install: InstallFolder, deadline: Deadline, edit findings: List<Finding>) {
+  var resolver = Resolver(tree, install)
+  for id in 0..tree.nodes.size {
+    if tree.kind(id) is not :link { continue }
+
+    route = resolve(edit resolver, id, deadline)
+    if objection(route) is some(reason) {
+      findings.push(Finding { reason, at: id, via: route.via })
+    }
+  }
+}
+
+fn resolve(edit resolver: Resolver, link: Id, deadline: Deadline) -> Route {
+  loop {
+    deadline.check()
+    for _ in 0..polls_per_check {
+      if resolver.poll(link) is some(route) { return route }
+    }
+  }
+}
+
+fn objection(route: Route) -> Reason? {
+  match route.place {
+    :outside | :descending(_) => :escaping_link
+    :unseen => :unresolved_link
+    :looping => :looping_link
+    :missing(_, _) => :broken_link
+    :at(_) if route.is_broken => :broken_link
+    :at(_) if route.hops > max_hops => :looping_link
+    :at(_) => none
+  }
+}

@@ -1,0 +1,43 @@
+import ./budgets { OutOfTime }
+import ./report
+import ./samples { file, folder, install_folder, link, tree_of }
+import ./trees { Entry }
+
+fn reported(entries: [Entry], unlisted: Str = "", time: Duration = 1m) -> List<Text> {
+  tree = tree_of(entries, unlisted)
+  var findings = List<Finding>()
+  judge(tree, install_folder(), Deadline.after(time), edit findings)
+  report.render(tree, findings).lines().map(line => copy line.trim())
+}
+
+test "links that stay inside are accepted" {
+  expect reported([file("a"), link("b", "a"), link("c", "/opt/chat/b")]) == ["accept"]
+}
+
+test "an escape names the links that it needs" {
+  expect reported([folder("d"), link("d/up", ".."), link("y", "d/up"), link("x", "y/..")]) == [
+    "reject",
+    `reject: link leaves the add-on: "x" -> "y/..", through "y" -> "d/up", "d/up" -> ".."`,
+  ]
+}
+
+test "a link that leads nowhere goes to review" {
+  entries = [folder("d"), link("a", "a"), link("b", "gone"), link("c", "d/x")]
+  expect reported(entries, unlisted: "d") == [
+    "review",
+    `review: link to nothing: "b" -> "gone"`,
+    `review: link loops, or passes through too many: "a" -> "a", through "a" -> "a"`,
+    `review: link into a part that wasn't seen: "c" -> "d/x"`,
+  ]
+}
+
+test "a chain of 40 links works in Linux, and one of 41 doesn't" {
+  var entries: List<Entry> = [file("0")]
+  for number in 1..=40 { entries.push(link("{number}", "{number - 1}")) }
+  expect reported(entries) == ["accept"]
+  expect reported(entries + [link("41", "40")])[0] == "review"
+}
+
+test "resolving keeps to the time budget" {
+  expect reported([link("a", ".")], time: 0s) fails OutOfTime {}
+}
