@@ -19,11 +19,19 @@ pub fn inspect(path: Path, policy: Policy) -> Inspection {
   deadline = Deadline.after(time)
   started = FileTime.of(Clock.now())
   upload = handles.open_top(path)
-  var tree = Tree.new(handles.metadata_of(upload)), findings = List<Finding>()
+  var tree = Tree.new(handles.metadata_of(upload)), findings = List<Finding>(), is_late = false
 
   {
     deadline.sleep(changes.settling_time(tree.nodes[top].entry.metadata))
     walking.walk(upload, policy.budgets, deadline, edit tree, edit findings)
+  } catch OutOfTime(_) {
+    is_late = true
+  }
+
+  // This is quick, so it's done even when time has run out: padding shouldn't hide what was seen.
+  findings.append(hazards.find(tree, policy.max_holes))
+
+  {
     links.judge(tree, policy.install, deadline, edit findings)
 
     // Watches are scarce, so they're only spent on an upload that could still be accepted.
@@ -36,10 +44,12 @@ pub fn inspect(path: Path, policy: Policy) -> Inspection {
     if change is some(found) { findings.push(found) }
     deadline.check()
   } catch OutOfTime(_) {
+    is_late = true
+  }
+
+  if is_late {
     findings.push(Finding { reason: :out_of_time, at: top, detail: "the limit is {time}" })
   }
 
-  // This is quick, so it's done even when time has run out: padding shouldn't hide what was seen.
-  findings.append(hazards.find(tree, policy.max_holes))
   Inspection { tree, findings }
 }
