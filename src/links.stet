@@ -1,7 +1,8 @@
 // Judges each symbolic link by where it would lead after installation.
 import ./budgets { Deadline }
 import ./install { InstallFolder }
-import ./resolving { Resolver, Route, max_hops }
+import ./lookup
+import ./resolving { Resolver, Route, is_right, max_hops }
 import ./trees { Id, Tree }
 import ./verdicts { Finding, Reason }
 
@@ -9,8 +10,18 @@ import ./verdicts { Finding, Reason }
 const polls_per_check = 4096
 
 pub fn judge(tree: Tree, install: InstallFolder, deadline: Deadline, edit findings: List<Finding>) {
+  claim findings.size >= old findings.size
+  claim if succeeds and findings.is_empty() { lookup.every_link_stays_inside(tree, install) }
+
   var resolver = Resolver(tree, install)
   for id in 0..tree.nodes.size {
+    invariant identical(resolver.tree, tree) and resolver.install == install
+    invariant if findings.is_empty() {
+      every link in 0..id {
+        if tree.kind(link) is :link { lookup.stays_inside(tree, install, link) }
+      }
+    }
+
     if tree.kind(id) is not :link { continue }
 
     route = resolve(edit resolver, id, deadline)
@@ -21,6 +32,9 @@ pub fn judge(tree: Tree, install: InstallFolder, deadline: Deadline, edit findin
 }
 
 fn resolve(edit resolver: Resolver, link: Id, deadline: Deadline) -> Route {
+  claim identical(resolver.tree, old resolver.tree) and resolver.install == old resolver.install
+  claim if succeeds { is_right(resolver.tree, resolver.install, link, result) }
+
   loop {
     deadline.check()
     for _ in 0..polls_per_check {

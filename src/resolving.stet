@@ -3,6 +3,7 @@
 // Each target is read once, and its route is kept for the links that pass through it. So the work
 // is linear in the size of the targets, where following each link afresh can be exponential.
 import ./install { InstallFolder }
+import ./lookup { Spot, follow, look_up, origin }
 import ./places { Place }
 import ./trees { Id, Tree }
 
@@ -25,10 +26,49 @@ type Progress = waiting | begun | done(Route)
 type Frame { link: Id, offset: Size, route: Route }
 
 pub type Resolver {
-  tree: read Tree,
-  install: read InstallFolder,
+  pub readonly tree: read Tree,
+  pub readonly install: read InstallFolder,
   progress: List<Progress>,  // by id
   frames: List<Frame> = [],  // each is waiting for the next one's route
+}
+  claim are_right(@tree, @install, @progress)
+  claim every frame in @frames { is_on_course(@tree, @install, frame) }
+
+// A route that isn't broken, and has neither left nor been given up.
+spec fn spot_of(route: Route) -> Spot {
+  match route.place {
+    :at(id) if not route.is_broken => :inside(id)
+    :descending(matched) if not route.is_broken => :entering(matched)
+    else => :failed
+  }
+}
+
+spec fn is_well_formed(route: Route) -> Bool {
+  route.hops >= 1 and (route.is_broken or route.place is not :missing(_, _))
+}
+
+// If the route says that the link works, Linux ends up in the same place.
+pub spec fn is_right(tree: Tree, install: InstallFolder, link: Int, route: Route) -> Bool {
+  is_well_formed(route) and every depth in route.hops..=max_hops {
+    spot_of(route) is :failed
+      or follow(tree, install, link, 0, origin(tree, link), depth) == spot_of(route)
+  }
+}
+
+spec fn are_right(tree: Tree, install: InstallFolder, progress: [Progress]) -> Bool {
+  every link, known in progress {
+    if known is :done(route) { is_right(tree, install, link, route) }
+  }
+}
+
+// Following the rest of the target from here is the same as following all of it.
+spec fn is_on_course(tree: Tree, install: InstallFolder, frame: Frame) -> Bool {
+  Frame { link, offset, route } = frame
+  is_well_formed(route) and every depth in route.hops..=max_hops {
+    spot_of(route) is :failed
+      or follow(tree, install, link, 0, origin(tree, link), depth)
+        == follow(tree, install, link, offset, spot_of(route), depth)
+  }
 }
 
 pub fn Resolver.new(tree: Tree, install: InstallFolder) -> Resolver {
@@ -38,6 +78,9 @@ pub fn Resolver.new(tree: Tree, install: InstallFolder) -> Resolver {
 // Returns the link's route if it's known, and otherwise does a little work toward it. Call it until
 // it answers, before asking about another link.
 pub fn Resolver.poll(edit self, link: Id) -> Route? {
+  claim if result is some(route) { is_right(@tree, @install, link, route) }
+  claim identical(@tree, old @tree) and @install == old @install
+
   match @progress[link] {
     :done(route) => return route
     :waiting => @begin(link)
@@ -52,36 +95,52 @@ fn Resolver.begin(edit self, link: Id) {
   @frames.push(Frame { link, offset: 0, route: Route { place: places.start(@tree, link) } })
 }
 
-// Follows the next name of the newest frame's target.
+// Moves the newest frame on by one name, or finishes it.
 fn Resolver.advance(edit self) {
   edit frame = @frames[@frames.size - 1]
-  target = @tree.nodes[frame.link].entry.target
-  if frame.offset > target.size {
+  if frame.offset > @tree.nodes[frame.link].entry.target.size {
     @progress[frame.link] = :done(Route { ..frame.route, place: places.finish(frame.route.place) })
     _ = @frames.pop()
-    return
+  } else if frame.follow_name(@tree, @install, @progress) is some(needed) {
+    @begin(needed)
   }
+}
 
-  end = frame.offset + target[frame.offset..].find_or_end('/')
-  next = places.step(@tree, @install, frame.route.place, target[frame.offset..end])
-  if next is :missing(_, _) or (frame.route.place is :at(id) and @tree.kind(id) is not :folder) {
-    frame.route.is_broken = true
-  }
+// Follows the target's next name. If that's a link that hasn't been begun, it's returned instead.
+fn Frame.follow_name(edit self, tree: Tree, install: InstallFolder, progress: [Progress]) -> Id? {
+  proved require is_on_course(tree, install, self) and are_right(tree, install, progress)
+  claim is_on_course(tree, install, self)
 
-  if next is :at(link) and @tree.kind(link) is :link {
-    match @progress[link] {
-      :waiting => return @begin(link)  // This name is tried again when that link is done.
-      :begun => frame.route.pass_through(link, Route { place: :looping })
-      :done(route) => frame.route.pass_through(link, route)
+  target = tree.nodes[@link].entry.target
+  end = @offset + target[@offset..].find_or_end('/')
+  name = target[@offset..end]
+  next = places.step(tree, install, @route.place, name)
+  is_broken = @route.is_broken
+    or next is :missing(_, _)
+    or (@route.place is :at(id) and tree.kind(id) is not :folder)
+
+  spec named = spot_of(Route { place: next, is_broken })
+  prove named is :failed or named == look_up(tree, install, spot_of(@route), name)
+
+  if next is :at(link) and tree.kind(link) is :link {
+    match progress[link] {
+      :waiting => return link
+      :begun => @route.pass_through(link, Route { place: :looping })
+      :done(route) => @route.pass_through(link, route)
     }
   } else {
-    frame.route.place = next
+    @route.place = next
   }
 
-  frame.offset = end + 1
+  if is_broken { @route.is_broken = true }
+  @offset = end + 1
+  none
 }
 
 fn Route.pass_through(edit self, link: Id, its_route: Route) {
+  claim @place == its_route.place and @is_broken == (old @is_broken or its_route.is_broken)
+  claim @hops == min(old @hops + its_route.hops, max_hops + 1)
+
   @place = its_route.place
   @is_broken = @is_broken or its_route.is_broken
   @hops = min(@hops + its_route.hops, max_hops + 1)
