@@ -71,6 +71,11 @@ pub fn watch_and_recheck(
   started: FileTime,
   deadline: Deadline,
 ) -> Finding? {
+  claim if succeeds { Deadline.check never failed }
+  claim if succeeds and result is none {
+    recheck returned none and handles.first_change returned none
+  }
+
   {
     watches = Watches(path, tree, deadline)
     recheck(path, tree, started, deadline) else watches.first_change()

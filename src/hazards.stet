@@ -1,7 +1,7 @@
 // Finds what's wrong with an upload from its entries' metadata alone.
 import system { FileKind }
 import unix { Metadata }
-import ./trees { Entry, Id, Tree, top }
+import ./trees { Entry, Id, Node, Tree, top }
 import ./verdicts { Finding }
 
 const set_id_bits = 0o6000
@@ -9,8 +9,34 @@ const sticky_bit = 0o1000
 const world_writable_bit = 0o0002
 const bytes_per_block = 512
 
+pub spec fn has_no_hazard(tree: Tree, max_holes: Int) -> Bool {
+  every node in tree.nodes {
+    is_ordinary(node.entry, max_holes) and has_no_name_outside(tree, node.entry.metadata)
+  }
+}
+
+spec fn is_ordinary(entry: Entry, max_holes: Int) -> Bool {
+  Metadata { kind, mode, size, blocks, .. } = entry.metadata
+  not entry.has_capabilities and match kind {
+    :file => (mode & 0o7002) == 0 and size <= blocks * 512 + max_holes
+    :folder => (mode & 0o7002) == 0
+    :link => true
+    else => false
+  }
+}
+
+spec fn has_no_name_outside(tree: Tree, file: Metadata) -> Bool {
+  file.kind is :folder or file.links <= names_of(tree.nodes, file.device, file.inode)
+}
+
+spec fn names_of(nodes: [Node], device: Int, inode: Int) -> Int {
+  nodes.count(node => node.entry.metadata.device == device and node.entry.metadata.inode == inode)
+}
+
 // `max_holes` is how many bytes may be missing from the disk, which a plain copy would fill in.
 pub fn find(tree: Tree, max_holes: Int) -> List<Finding> {
+  claim if result.is_empty() { has_no_hazard(tree, max_holes) }
+
   var findings = List<Finding>()
   for id, node in tree.nodes { findings.append(find_in_entry(node.entry, id, max_holes)) }
 
@@ -27,6 +53,8 @@ table special_kind(kind: FileKind) -> Str? {
 }
 
 fn find_in_entry(entry: Entry, at: Id, max_holes: Int) -> List<Finding> {
+  claim if result.is_empty() { is_ordinary(entry, max_holes) }
+
   Metadata { kind, mode, .. } = entry.metadata
   var findings = List<Finding>()
 
@@ -65,8 +93,18 @@ fn find_spread_holes(tree: Tree, max_holes: Int) -> List<Finding> {
 
 // A file with more names than the upload holds has one outside.
 fn find_hard_links(tree: Tree) -> List<Finding> {
+  claim if result.is_empty() {
+    every node in tree.nodes { has_no_name_outside(tree, node.entry.metadata) }
+  }
+
   var names_inside = Map<(Int, Int), Int>()
-  for node in tree.nodes { names_inside.increment(file_key(node.entry.metadata)) }
+  for id, node in tree.nodes {
+    invariant every key: (Int, Int) {
+      (names_inside.get(key) else 0) == names_of(tree.nodes[..id], key.0, key.1)
+    }
+
+    names_inside.increment(file_key(node.entry.metadata))
+  }
 
   // Otherwise the other names could be in the part that wasn't seen.
   is_certain = tree.is_complete()

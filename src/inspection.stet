@@ -6,6 +6,7 @@ import ./handles
 import ./hazards
 import ./install { InstallFolder }
 import ./links
+import ./lookup
 import ./trees { Tree, top }
 import ./verdicts { Finding }
 import ./walking
@@ -15,6 +16,16 @@ pub data Inspection { tree: Tree, findings: List<Finding> }
 
 // Fails only if the upload's own folder can't be read.
 pub fn inspect(path: Path, policy: Policy) -> Inspection {
+  claim if succeeds { walking.is_within(result.tree, policy.budgets) }
+  claim if succeeds and result.findings.is_empty() {
+    result.tree.is_complete()
+      and hazards.has_no_hazard(result.tree, policy.max_holes)
+      and lookup.every_link_stays_inside(result.tree, policy.install)
+  }
+
+  claim if succeeds and result.findings.is_empty() { Deadline.check never failed }
+  claim if succeeds and result.findings.is_empty() { changes.watch_and_recheck returned none }
+
   time = policy.budgets.time
   deadline = Deadline.after(time)
   started = FileTime.of(Clock.now())

@@ -11,6 +11,7 @@ const polls_per_check = 4096
 
 pub fn judge(tree: Tree, install: InstallFolder, deadline: Deadline, edit findings: List<Finding>) {
   claim findings.size >= old findings.size
+  claim if succeeds { Deadline.check never failed }
   claim if succeeds and findings.is_empty() { lookup.every_link_stays_inside(tree, install) }
 
   var resolver = Resolver(tree, install)

@@ -11,6 +11,8 @@ import ./install { InstallFolder }
 import ./report
 import ./verdicts
 
+claim never uses files except [files.read]
+
 const no_verdict: u8 = 2
 
 // Inspects an unpacked add-on. Exits with 0 for accept, 3 for review, 4 for reject, and 2 if
@@ -51,6 +53,10 @@ fn main() -> u8 {
 }
 
 fn run(options: Options) -> u8 {
+  claim if succeeds and result == 0 {
+    any inspection.inspect(_, _) returned found { found.findings.is_empty() }
+  }
+
   // Without this limit, opening a file that another program has leased could block for a minute.
   Inspection { tree, findings } = tasks.limit_waits(options.max_time, () => {
     inspection.inspect(options.upload.path(), options.policy())

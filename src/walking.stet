@@ -18,6 +18,31 @@ type Walk {
   visits: List<Visit> = [],  // from the top down
 }
 
+pub spec fn is_within(tree: Tree, budgets: Budgets) -> Bool {
+  tree.nodes.size - 1 <= budgets.entries
+    and every node in tree.nodes { node.depth <= budgets.depth }
+}
+
+spec fn Walk.keeps_to_budgets(self, tree: Tree) -> Bool {
+  waiting = @visits.sum(visit => visit.names.size)
+  is_within(tree, @budgets)
+    and tree.nodes.size - 1 + waiting + @names_left <= @budgets.entries
+    and every depth, visit in @visits {
+      visit.id < tree.nodes.size
+        and tree.nodes[visit.id].depth == depth
+        and (depth < @budgets.depth or visit.names.is_empty())
+    }
+}
+
+// Each folder has been listed, or is open and will have been when its visit ends.
+spec fn Walk.leaves_nothing_out(self, tree: Tree) -> Bool {
+  @visits.all(visit => visit.is_whole) and every id, node in tree.nodes {
+    node.is_listed
+      or node.entry.metadata.kind is not :folder
+      or (node.depth < @visits.size and @visits[node.depth].id == id)
+  }
+}
+
 // Adds what's in `upload` to a new tree, depth first, and in byte order within each folder. There's
 // a finding for whatever is left out. If time runs out, it fails, and what it has added stays.
 pub fn walk(
@@ -27,6 +52,11 @@ pub fn walk(
   edit tree: Tree,
   edit findings: List<Finding>,
 ) {
+  require tree.nodes.size == 1 and tree.nodes[top].depth == 0
+  claim is_within(tree, budgets)
+  claim if succeeds { Deadline.check never failed }
+  claim if succeeds and findings.is_empty() { tree.is_complete() }
+
   var state = Walk {
     budgets,
     deadline,
@@ -37,6 +67,9 @@ pub fn walk(
   state.enter(upload, top, edit findings)
 
   while state.visits.size > 0 {
+    invariant state.budgets == budgets and state.keeps_to_budgets(tree)
+    invariant if findings.is_empty() { state.leaves_nothing_out(tree) }
+
     deadline.check()
     state.advance(edit tree, edit findings)
   }
@@ -44,6 +77,10 @@ pub fn walk(
 
 // Examines the next name in the deepest open folder, or leaves that folder.
 fn Walk.advance(edit self, edit tree: Tree, edit findings: List<Finding>) {
+  proved require @keeps_to_budgets(tree) and if findings.is_empty() { @leaves_nothing_out(tree) }
+  claim @budgets == old @budgets and @keeps_to_budgets(tree)
+  claim if succeeds and findings.is_empty() { @leaves_nothing_out(tree) }
+
   edit visit = @visits[@visits.size - 1]
   name = visit.names.pop() else {
     if visit.is_whole { tree.mark_listed(visit.id) }
