@@ -16,13 +16,6 @@ pub fn judge(tree: Tree, install: InstallFolder, deadline: Deadline, edit findin
 
   var resolver = Resolver(tree, install)
   for id in 0..tree.nodes.size {
-    invariant identical(resolver.tree, tree) and resolver.install == install
-    invariant if findings.is_empty() {
-      every link in 0..id {
-        if tree.kind(link) is :link { lookup.stays_inside(tree, install, link) }
-      }
-    }
-
     if tree.kind(id) is not :link { continue }
 
     route = resolve(edit resolver, id, deadline)

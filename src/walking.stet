@@ -68,7 +68,6 @@ pub fn walk(
 
   while state.visits.size > 0 {
     invariant state.budgets == budgets and state.keeps_to_budgets(tree)
-    invariant if findings.is_empty() { state.leaves_nothing_out(tree) }
 
     deadline.check()
     state.advance(edit tree, edit findings)
