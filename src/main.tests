@@ -112,3 +112,29 @@ test "an upload that changes before any call to the disk isn't accepted" with sc
     expect not outcome.stdout.contains("setuid")
   })
 }
+
+fn swap_upload_for_link() {
+  file_details.append("b", "", 0o644)
+  file_details.chmod("b", 0o4755)
+  here = io.Folder.open_to_edit(".")
+  expect FileControl.rename_new_in(here.handle, "up", here.handle, "moved") is :done
+  file_details.make_symlink(".", "up")
+}
+
+test "swapping the upload's own folder for a link never leads outside" with scenarios {
+  with_upload(() => {
+    (outcome, swap) = sim.pause_at_file_operation(
+      each(1..=most_operations),
+      1m,
+      () => gate("up"),
+      _ => {
+        main_host().edit_disk(disk => with Fs, Disk, FileInfo, FileControl = edit disk {
+          swap_upload_for_link()
+        })
+      },
+    )
+
+    expect (outcome.exit_code == 0) == (swap is none)
+    expect not outcome.stdout.contains("setuid")
+  })
+}
