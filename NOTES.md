@@ -19,3 +19,25 @@
    something outside is never accepted.
 6. However hostile the tree, the inspector stays within its budgets, and changes nothing.
 7. Each reason comes with one small example, and no file name can forge a line of the report.
+
+## Other rules
+- An upload may use all of its depth and entry budgets. Only needing more exhausts them. Its own
+  folder has depth 0, and isn't an entry.
+- When time runs out, the entries seen so far are judged by their metadata, but no more links are
+  resolved.
+- The upload's own folder can't be a link. That gets no verdict. The folders above it may be links.
+- The install folder is compared byte for byte, and is never looked up on this machine.
+- A link is followed through names that don't exist yet, since the add-on could make them. So
+  `new/../..` is rejected, though Linux would stop at `new` today.
+- A link that needs more than Linux's 40 hops goes to review, or is rejected if it would then escape.
+- Inspection begins with the walk, after a wait of 20 ms for the disk's clock to tick (2 s if it
+  keeps whole seconds). That wait counts toward the time budget.
+- Inspection ends with a last read of the watches. A symbolic link has no watch of its own, so a new
+  hard link to one, from outside, is only noticed until the link is looked at for the second time.
+- An entry whose change time is in the future counts as changed. Its modification time may be.
+- An upload with a path of over 4,095 bytes can't be watched, and so goes to review.
+- Holes are a file's size less its space on the disk, so what a disk compresses away counts too.
+- Owners, ACLs and extended attributes other than capabilities aren't judged.
+- A reason's example is its shallowest, and then the one with the shortest name and target. It shows
+  up to three links on the way, 40 bytes from each end of a long path, and `\xNN` for any byte that
+  isn't printable ASCII.
