@@ -49,9 +49,9 @@ The costliest trees tried within the default budgets took under 3 seconds and 24
 ## What's proved, and what's tested
 The inspector reads the upload into a tree in memory, and judges that. It's **proved** that:
 - The tree never has more entries or levels than the budgets allow.
-- The verdict is accept exactly when nothing was found, and only then does an inspection exit with 0.
-- If nothing was found, no folder in the tree was left partly listed, no check of the time budget
-  failed, and the check for changes ran and reported none.
+- The verdict is accept exactly when nothing was found, and no other verdict has exit code 0.
+- If nothing was found, every folder in the tree is marked as fully listed, no check of the time
+  budget failed, and the check for changes ran and reported none.
 - If nothing was found, the tree has no special file, no setuid, setgid, sticky or world-writable
   file or folder, no file with capabilities or more holes than the limit, and no file with more hard
   links than it has names in the tree.
@@ -60,7 +60,8 @@ The inspector reads the upload into a tree in memory, and judges that. It's **pr
 - The program only reads the disk.
 
 These are **only tested**:
-- That the tree matches the disk, that harmless uploads are accepted, and which reason is given.
+- That the tree and its listings match the disk, that harmless uploads are accepted, and which reason
+  is given.
 - That relative links resolve as they really do in Linux, on 200 random tangles. Absolute ones have
   examples.
 - That changes are noticed, that time runs out when it should, and that a swapped link never leads
