@@ -30,8 +30,9 @@
 - A link is followed through names that don't exist yet, since the add-on could make them. So
   `new/../..` is rejected, though Linux would stop at `new` today.
 - A link that needs more than Linux's 40 hops goes to review, or is rejected if it would then escape.
-- Inspection begins with the walk, after a wait of 20 ms for the disk's clock to tick (2 s if it
-  keeps whole seconds). That wait counts toward the time budget.
+- Inspection begins with the walk. Before it, every folder and file gets a watch, and there's a wait
+  of 20 ms for the disk's clock to tick (2 s if it keeps whole seconds). Both count toward the time
+  budget.
 - Inspection ends with a last read of the watches. A symbolic link has no watch of its own, so a new
   hard link to one, from outside, is only noticed until the link is looked at for the second time.
 - An entry whose change time is in the future counts as changed. Its modification time may be.

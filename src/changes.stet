@@ -3,11 +3,11 @@
 // Linux stamps a file's change time (ctime) when its contents, mode, attributes or names change,
 // and a folder's when its entries do. Unlike the modification time, its owner can't set it back.
 import io { Folder }
-import system { FileTime, FsError }
-import unix { Metadata, Watcher }
+import system { FileTime }
+import unix { Metadata }
 import ./budgets { Deadline }
 import ./handles
-import ./trees { Id, Node, Tree, top }
+import ./trees { Node, Tree }
 import ./verdicts { Finding }
 import ./walking
 
@@ -62,48 +62,4 @@ fn look_again(path: Path, node: Node, edit folders: List<Folder>) -> Look {
 fn has_changed(first: Metadata, second: Metadata, started: FileTime) -> Bool {
   first.changed > started
     or second != Metadata { ..first, accessed: second.accessed, blocks: second.blocks }
-}
-
-// Like `recheck`, but has Linux report a change to an entry that the recheck has already passed.
-pub fn watch_and_recheck(
-  path: Path,
-  tree: Tree,
-  started: FileTime,
-  deadline: Deadline,
-) -> Finding? {
-  claim if succeeds { Deadline.check never failed }
-  claim if succeeds and result is none {
-    recheck returned none and handles.first_change returned none
-  }
-
-  {
-    watches = Watches(path, tree, deadline)
-    recheck(path, tree, started, deadline) else watches.first_change()
-  } catch FsError(cause) {
-    // The cause may have been a change, which is the better thing to report.
-    recheck(path, tree, started, deadline)
-      else Finding { reason: :unwatched, at: top, detail: "{cause}" }
-  }
-}
-
-// A watch on each folder and file. A folder's alone would miss a new hard link to one of its files.
-type Watches { watcher: Watcher, entries: Map<Int, Id> }
-
-fn Watches.new(path: Path, tree: Tree, deadline: Deadline) -> Watches {
-  var watches = Watches { watcher: handles.open_watcher(), entries: Map() }
-  for id, node in tree.nodes {
-    deadline.check()
-    if node.entry.metadata.kind is :folder | :file {
-      watches.entries[handles.watch(watches.watcher, path, tree.path(id))] = id
-    }
-  }
-
-  watches
-}
-
-fn Watches.first_change(self) -> Finding? {
-  change = try handles.first_change(@watcher)
-
-  // A report that changes were lost names no entry.
-  Finding { reason: :changed, at: @entries.get(change.id) else top }
 }

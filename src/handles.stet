@@ -38,13 +38,18 @@ pub fn metadata_in(folder: Folder, name: [u8]) -> Metadata {
   file_details.metadata_in(folder, text) else fail folder.error(text, :missing)
 }
 
-// Returns a folder's next few names, and none of them after the last. The library's own listings
+// Returns a folder's next few entries, and none of them after the last. The library's own listings
 // and walks read a whole folder at once, however large it is.
-pub fn next_names(folder: Folder) -> List<List<u8>> {
-  match FileInfo.read_names(folder.handle, start: false) {
-    :ok(entries) => entries.map(entry => entry.name)
+pub fn next_entries(folder: Folder) -> List<unix.Entry> {
+  match take FileInfo.read_names(folder.handle, start: false) {
+    :ok(entries) => entries
     :failed(reason) => fail folder.error("", reason)
   }
+}
+
+// Some disks' listings leave the kind out.
+pub fn kind_of(folder: Folder, entry: unix.Entry) -> system.FileKind {
+  if entry.kind is :unknown { metadata_in(folder, entry.name).kind } else { entry.kind }
 }
 
 // Adds what an entry's metadata doesn't say. No contents are read, and no special file is opened.
@@ -92,7 +97,12 @@ pub fn open_watcher() -> Watcher {
 // takes a path for this, and `inside` keeps a link on that path from leading out of the upload.
 pub fn watch(watcher: Watcher, upload: Path, relative: [u8]) -> Int {
   text = system.decode_file_name(relative)
-  path = if text == "." { upload } else { upload.inside(text) else panic("its names were listed") }
+  path = if text.is_empty() {
+    upload
+  } else {
+    upload.inside(text) else panic("its names were listed")
+  }
+
   match Watch.add(watcher, path) {
     :ok(id) => id
     :failed(reason) => fail reason

@@ -10,6 +10,7 @@ import ./lookup
 import ./trees { Tree, top }
 import ./verdicts { Finding }
 import ./walking
+import ./watching { Coverage }
 
 pub data Policy { install: InstallFolder, budgets: Budgets, max_holes: Int }
 pub data Inspection { tree: Tree, findings: List<Finding> }
@@ -24,15 +25,24 @@ pub fn inspect(path: Path, policy: Policy) -> Inspection {
   }
 
   claim if succeeds and result.findings.is_empty() { Deadline.check never failed }
-  claim if succeeds and result.findings.is_empty() { changes.watch_and_recheck returned none }
+  claim if succeeds and result.findings.is_empty() {
+    changes.recheck returned none and handles.first_change returned none
+  }
+
+  // The watches span the walk and the recheck.
+  claim before walking.walk { watching.start returned _ }
+  claim before handles.watch { walking.walk never called }
+  claim before handles.first_change { changes.recheck returned none }
 
   time = policy.budgets.time
   deadline = Deadline.after(time)
   started = FileTime.of(Clock.now())
   upload = handles.open_top(path)
   var tree = Tree.new(handles.metadata_of(upload)), findings = List<Finding>(), is_late = false
+  var coverage = Coverage.unwatched(:canceled)
 
   {
+    coverage = watching.start(path, policy.budgets, deadline)
     deadline.sleep(changes.settling_time(tree.nodes[top].entry.metadata))
     walking.walk(upload, policy.budgets, deadline, edit tree, edit findings)
   } catch OutOfTime(_) {
@@ -45,14 +55,14 @@ pub fn inspect(path: Path, policy: Policy) -> Inspection {
   {
     links.judge(tree, policy.install, deadline, edit findings)
 
-    // Watches are scarce, so they're only spent on an upload that could still be accepted.
-    change = if findings.is_empty() {
-      changes.watch_and_recheck(path, tree, started, deadline)
-    } else {
-      changes.recheck(path, tree, started, deadline)
+    if changes.recheck(path, tree, started, deadline) is some(found) { findings.push(found) }
+
+    // Any other finding may be why the upload isn't watched, and is the better thing to report.
+    if findings.is_empty() and not is_late and coverage.objection(tree) is some(found) {
+      deadline.check()  // Once time has run out, the watches can't be read.
+      findings.push(found)
     }
 
-    if change is some(found) { findings.push(found) }
     deadline.check()
   } catch OutOfTime(_) {
     is_late = true

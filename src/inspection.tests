@@ -90,6 +90,12 @@ test "an upload that can't be watched, or whose changes were lost, goes to revie
   expect inspect("up", policy()).findings.map(finding => finding.reason) == [:unwatched]
 }
 
+test "a writer who leaves no stamp, and is gone before the walk, is still noticed" {
+  make_upload()
+  FakeWatch.new().after(10ms, :closed_after_write, "up/a/b/c")
+  expect reported() == ["review", `review: changed during inspection: "a/b/c"`]
+}
+
 test "a mount is rejected, and isn't entered" {
   make_upload()
   Fs.mount("up/a")

@@ -88,11 +88,9 @@ fn tamper(how: Tampering) {
   }
 }
 
-const first_walk_operation = 6
-
 test "an upload that changes before any call to the disk isn't accepted" with scenarios {
   with_upload(() => {
-    how = each(Tampering.all)
+    (how, began) = (each(Tampering.all), Clock.monotonic())
     operation = each(1..=most_operations)
     (outcome, tampering) = sim.pause_at_file_operation(
       operation,
@@ -100,7 +98,7 @@ test "an upload that changes before any call to the disk isn't accepted" with sc
       () => gate("up"),
       _ => {
         // Until the disk's clock ticks, a change can't be told from one made before the run.
-        if operation < first_walk_operation { _ = tasks.sleep(10ms) }
+        if Clock.monotonic() - began < 10ms { _ = tasks.sleep(10ms) }
         main_host()
           .edit_disk(disk => with Fs, Disk, FileInfo, FileControl = edit disk { tamper(how) })
       },

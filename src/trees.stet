@@ -59,3 +59,10 @@ pub fn Tree.path(self, id: Id) -> List<u8> {
 
   names.reversed().join("/")
 }
+
+// The entry that `names` lead down to, or the last one on the way that's in the tree.
+pub fn Tree.nearest(self, names: [List<u8>]) -> Id {
+  var at = top
+  for name in names { at = @nodes[at].children.get(name) else break }
+  at
+}

@@ -11,3 +11,11 @@ test "a tree is complete when every folder has been listed" {
   expect tree_of(entries).is_complete()
   expect not tree_of(entries, unlisted: each("a", "a/b")).is_complete()
 }
+
+test "a path leads to its entry, or as near to it as the tree goes" {
+  tree = tree_of([folder("a"), file("a/b"), file("b")])
+  (a, b, gone) = (copy "a".bytes, copy "b".bytes, copy "gone".bytes)
+  expect tree.nearest([]) == top
+  expect tree.nearest([a, b]) == 2
+  expect tree.nearest([a, gone, b]) == 1
+}

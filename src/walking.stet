@@ -135,9 +135,9 @@ fn list_up_to(folder: Folder, room: Size, deadline: Deadline) -> (List<List<u8>>
   var names = List<List<u8>>()
   while names.size <= room {
     deadline.check()
-    batch = handles.next_names(folder)
+    batch = handles.next_entries(folder)
     if batch.is_empty() { break }
-    names.append(batch)
+    names.append(batch.map(entry => entry.name))
   }
 
   is_whole = names.size <= room

@@ -1,8 +1,11 @@
 #!/usr/bin/env python3
 """Changes an upload on a real disk while the built program inspects it."""
+import concurrent.futures
 import ctypes
+import fcntl
 import mmap
 import os
+import signal
 import threading
 
 from gate import expect, inspect, write
@@ -50,3 +53,45 @@ expect(inspect("up"), "accept")
 # A mapping can change a file at any moment without leaving a stamp.
 with open("up/folder/sub/7", "r+b") as file, mmap.mmap(file.fileno(), 0):
     expect(inspect("up"), "review", 'review: still open for writing: "folder/sub/7"')
+
+
+def inspect_and_write_mid_walk(upload, mapping):
+    """Writes to a page that's already dirty, and unmaps it, while the walk is at its first file.
+
+    A lease on that file holds the walk there, and Linux sends SIGIO when it arrives.
+    """
+    mapping[:1] = b"a"
+    with open(f"{upload}/first") as first, concurrent.futures.ThreadPoolExecutor() as pool:
+        fcntl.fcntl(first, fcntl.F_SETLEASE, fcntl.F_WRLCK)
+        report = pool.submit(inspect, upload)
+        assert signal.sigtimedwait([signal.SIGIO], 60)
+        mapping[:1] = b"b"
+        mapping.close()
+        fcntl.fcntl(first, fcntl.F_SETLEASE, fcntl.F_UNLCK)
+        return report.result()
+
+
+def map_file(path):
+    with open(path, "r+b") as file:
+        return mmap.mmap(file.fileno(), 0)
+
+
+signal.pthread_sigmask(signal.SIG_BLOCK, [signal.SIGIO])
+write("mapped/first")
+write("mapped/later/file")
+expect(
+    inspect_and_write_mid_walk("mapped", map_file("mapped/later/file")),
+    "review",
+    'review: changed during inspection: "later"',
+)
+
+# The folder's watch isn't told about a file that was opened by another name.
+os.link("mapped/later/file", "alias")
+mapping = map_file("alias")
+os.remove("alias")
+expect(
+    inspect_and_write_mid_walk("mapped", mapping),
+    "review",
+    'review: changed during inspection: "later/file"',
+)
+expect(inspect("mapped"), "accept")
