@@ -39,7 +39,7 @@ The costliest trees tried within the default budgets took under 3 seconds and 24
 - **A verdict is about the upload as it was.** Nobody untrusted should be able to write to it between
   inspection and installation.
 - Run it as the user who owns the upload. Linux tells only that user and root whether a file is still
-  open for writing.
+  open for writing, and where it won't tell, the upload goes to review.
 - Accepting an upload takes /proc, and an inotify watch for each file and folder. Keep
   `fs.inotify.max_user_watches` above `--max-entries` for each run at a time, or large uploads will
   go to review.

@@ -33,13 +33,15 @@ pub fn recheck(path: Path, tree: Tree, started: FileTime, deadline: Deadline) ->
     }
 
     // A write through a memory mapping needn't leave a stamp.
-    if has_writer { return Finding { reason: :open_for_writing, at: id } }
+    is_open = has_writer
+      else return Finding { reason: :unwatched, at: id, detail: "its writers can't be seen" }
+    if is_open { return Finding { reason: :open_for_writing, at: id } }
   }
 
   none
 }
 
-data Look { metadata: Metadata, has_writer: Bool = false }
+data Look { metadata: Metadata, has_writer: Bool? = false }
 
 // The nodes come depth first, so `folders` always begins with this one's ancestors.
 fn look_again(path: Path, node: Node, edit folders: List<Folder>) -> Look {
@@ -50,7 +52,11 @@ fn look_again(path: Path, node: Node, edit folders: List<Folder>) -> Look {
   }
 
   name = node.entry.name
-  has_writer = node.entry.metadata.kind is :file and handles.has_writer(parent, name)
+  has_writer = if node.entry.metadata.kind is :file {
+    handles.has_writer(parent, name)
+  } else {
+    false
+  }
 
   // This comes second, so that it shows the work of a writer who has only just finished.
   metadata = handles.metadata_in(parent, name)

@@ -69,9 +69,10 @@ fn has_capabilities(folder: Folder, name: Str, seen: Metadata) -> Bool {
   file_details.attributes(file).any(attribute => attribute == "security.capability".bytes)
 }
 
-// Whether a file is known to be open for writing. Linux only tells its owner and root.
-pub fn has_writer(folder: Folder, name: [u8]) -> Bool {
-  folder.is_open_for_writing(system.decode_file_name(name)) == true
+// Whether a file is open for writing. Linux only tells its owner and root, and only on a local
+// disk.
+pub fn has_writer(folder: Folder, name: [u8]) -> Bool? {
+  folder.is_open_for_writing(system.decode_file_name(name))
 }
 
 // A bind mount can share its parent's device, so the mount's id counts too, where Linux gives one.

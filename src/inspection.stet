@@ -52,17 +52,11 @@ pub fn inspect(path: Path, policy: Policy) -> Inspection {
   // This is quick, so it's done even when time has run out: padding shouldn't hide what was seen.
   findings.append(hazards.find(tree, policy.max_holes))
 
+  var change: Finding? = none
+
   {
     links.judge(tree, policy.install, deadline, edit findings)
-
-    if changes.recheck(path, tree, started, deadline) is some(found) { findings.push(found) }
-
-    // Any other finding may be why the upload isn't watched, and is the better thing to report.
-    if findings.is_empty() and not is_late and coverage.objection(tree) is some(found) {
-      deadline.check()  // Once time has run out, the watches can't be read.
-      findings.push(found)
-    }
-
+    change = changes.recheck(path, tree, started, deadline) else coverage.objection(tree)
     deadline.check()
   } catch OutOfTime(_) {
     is_late = true
@@ -70,6 +64,11 @@ pub fn inspect(path: Path, policy: Policy) -> Inspection {
 
   if is_late {
     findings.push(Finding { reason: :out_of_time, at: top, detail: "the limit is {time}" })
+  }
+
+  // Any other finding may be why the upload isn't watched, and is the better thing to report.
+  if change is some(found) and (found.reason is not :unwatched or findings.is_empty()) {
+    findings.push(found)
   }
 
   Inspection { tree, findings }

@@ -96,6 +96,16 @@ test "a writer who leaves no stamp, and is gone before the walk, is still notice
   expect reported() == ["review", `review: changed during inspection: "a/b/c"`]
 }
 
+test "a file goes to review unless Linux says that it has no writer" {
+  make_upload()
+  FileInfo.has_writer_in.answer_next(:yes)
+  expect reported() == ["review", `review: still open for writing: "a/b/c"`]
+
+  FileInfo.has_writer_in.answer_next(:unknown)
+  expect reported()
+    == ["review", `review: couldn't be watched for changes: "a/b/c" (its writers can't be seen)`]
+}
+
 test "a mount is rejected, and isn't entered" {
   make_upload()
   Fs.mount("up/a")
