@@ -10,7 +10,12 @@ pub data OutOfTime {}
 
 pub fn Deadline.after(time: Duration) -> Deadline { Deadline { at: Clock.monotonic() + time } }
 
+// Whether a check of the time has passed. Each loop claims one between any two of its costly steps.
+pub spec fn had_time(deadline: Deadline) -> Bool { Deadline.check(deadline) returned _ }
+
 pub fn Deadline.check(self) {
+  claim last Clock.monotonic returned now and fails == (now >= @at)
+
   if Clock.monotonic() >= @at { fail OutOfTime {} }
 }
 

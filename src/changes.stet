@@ -5,7 +5,7 @@
 import io { Folder }
 import system { FileTime }
 import unix { Metadata }
-import ./budgets { Deadline }
+import ./budgets { Deadline, had_time }
 import ./handles
 import ./trees { Node, Tree }
 import ./verdicts { Finding }
@@ -21,6 +21,10 @@ pub fn settling_time(upload: Metadata) -> Duration {
 // Looks at every entry again. If it finds nothing, the upload was just as `tree` has it from the
 // start of the walk until the start of this call.
 pub fn recheck(path: Path, tree: Tree, started: FileTime, deadline: Deadline) -> Finding? {
+  claim before look_again {
+    after look_again returned _ { had_time(deadline) }
+  }
+
   var folders = List<Folder>()
   for id, node in tree.nodes {
     deadline.check()

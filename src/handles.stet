@@ -9,8 +9,19 @@ import tasks
 import unix { Change, Metadata, Watcher }
 import ./trees { Entry }
 
+spec fn is_same(opened: Metadata, examined: Metadata) -> Bool {
+  opened.device == examined.device and opened.inode == examined.inode
+}
+
 // Opens the upload's folder, which mustn't be a link itself.
 pub fn open_top(path: Path) -> Folder {
+  claim if succeeds {
+    last metadata_at returned examined
+      and last metadata_of returned opened
+      and examined.kind is :folder
+      and is_same(opened, examined)
+  }
+
   seen = metadata_at(path)
   if seen.kind is :link { fail io.error(path, :link) }
   if seen.kind is not :folder { fail io.error(path, :not_folder) }
@@ -22,6 +33,10 @@ pub fn open_top(path: Path) -> Folder {
 
 // Opens a folder that was just examined.
 pub fn open_folder(parent: Folder, entry: Entry) -> Folder {
+  claim if succeeds {
+    last metadata_of returned opened and is_same(opened, entry.metadata)
+  }
+
   folder = parent.subfolder(system.decode_file_name(entry.name))
   if not metadata_of(folder).is_same_file(entry.metadata) { fail folder.error("", :changed) }
   folder
@@ -79,6 +94,15 @@ pub fn has_writer(folder: Folder, name: [u8]) -> Bool? {
 pub data Mount { device: Int, id: Int? }
 
 pub fn mount_of(folder: Folder) -> Mount {
+  claim if succeeds {
+    last metadata_of returned metadata and result.device == metadata.device
+  }
+
+  claim if succeeds {
+    last FileInfo.id_of returned answer
+      and (answer is not :ok(identity) or result.id == identity.mount)
+  }
+
   device = metadata_of(folder).device
   match FileInfo.id_of(folder.handle) {
     :ok(identity) => Mount { device, id: identity.mount }

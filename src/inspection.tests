@@ -113,6 +113,29 @@ test "a mount is rejected, and isn't entered" {
   expect inspect("up", policy()).tree.nodes.size == 3
 }
 
+// Gives every folder but the top one another mount's id. Its device stays the same.
+type BindMounts { top_inode: Int }
+
+BindMounts is FileInfo {
+  forward stat, stat_of, open_parent, read_folder, read_names, read_link_in, disk_space
+  forward get_attribute, read_attributes, check_access, has_writer_in, real_path_of
+  forward take_cause, forget_causes, are_new_files_private
+
+  fn id_of(self, file: system.OpenFile) -> FileInfo.id_of {
+    is_top = FileInfo.stat_of(file) is :ok(metadata) and metadata.inode == @top_inode
+    :ok(unix.FileIdentity { mount: if is_top { 1 } else { 2 }, created: none })
+  }
+}
+
+test "a bind mount on the same device is rejected, and isn't entered" {
+  make_upload()
+  with FileInfo = BindMounts { top_inode: handles.metadata_at("up").inode } {
+    expect reported() == ["reject", `reject: mount point: "a"`]
+    expect Watch.add.calls.size == 1
+    expect inspect("up", policy()).tree.nodes.size == 3
+  }
+}
+
 test "the upload has to be a folder, and not a link to one" {
   make_upload()
   file_details.make_symlink("outside", "alias")
@@ -142,4 +165,37 @@ test "a name that's swapped just before any lookup never leads outside" {
 
   expect is_accepted == not Fs.was_swapped()
   if turn == 299 { expect is_accepted }  // So no lookup was left out.
+}
+
+fn disk_calls() -> Int {
+  FileInfo.stat.calls.size + FileInfo.read_names.calls.size + Watch.add.calls.size
+}
+
+// Makes each call that `disk_calls` counts take a second.
+type SlowDisk {}
+
+SlowDisk is Clock {
+  forward now, monotonic_micros
+  fn monotonic(self) -> MonotonicTime { Clock.monotonic() + 1s * disk_calls() }
+}
+
+test "whenever time runs out, the work stops within one entry" with Clock = SlowDisk {} {
+  for number in 0..6 { Fs.write_file("up/{number}/file", "") }
+  seconds = each(0..=99)
+  reasons = inspect("up", policy(time: 1s * seconds)).findings.map(finding => finding.reason)
+
+  // An entry takes up to two calls between checks, and the top folder always gets its two.
+  expect disk_calls() <= max(seconds + 1, 2)
+  expect reasons == if disk_calls() >= seconds { [:out_of_time] } else { [] }
+  if seconds == 99 { expect reasons.is_empty() }  // So no call was left out.
+}
+
+test "what was seen before time ran out is still judged" with Clock = SlowDisk {} {
+  for number in 0..20 { Fs.write_file("up/{number}", "") }
+  file_details.chmod("up/0", 0o4755)
+  expect reported(policy(time: 35s)) == [
+    "reject",
+    `reject: setuid or setgid file: "0" (mode 4755)`,
+    `review: time budget exhausted: "." (the limit is 35s)`,
+  ]
 }

@@ -1,3 +1,4 @@
+import clock { FakeClock }
 import ./budgets { OutOfTime }
 import ./report
 import ./samples { file, folder, install_folder, link, tree_of }
@@ -40,4 +41,10 @@ test "a chain of 40 links works in Linux, and one of 41 doesn't" {
 
 test "resolving keeps to the time budget" {
   expect reported([link("a", ".")], time: 0s) fails OutOfTime {}
+}
+
+// This clock moves on by a millisecond each time that it's read.
+test "time can run out in the middle of one link" with Clock = FakeClock { step: 1 } {
+  expect reported([link("a", ".")], time: 5ms) == ["accept"]
+  expect reported([link("a", "./".repeat(25_000))], time: 5ms) fails OutOfTime {}
 }

@@ -1,7 +1,7 @@
 // Reads an upload into a tree, as far as the budgets allow.
 import io { Folder }
 import system { FsError }
-import ./budgets { Budgets, Deadline }
+import ./budgets { Budgets, Deadline, had_time }
 import ./handles { Mount }
 import ./trees { Entry, Id, Tree, top }
 import ./verdicts { Finding }
@@ -56,6 +56,9 @@ pub fn walk(
   claim is_within(tree, budgets)
   claim if succeeds { Deadline.check never failed }
   claim if succeeds and findings.is_empty() { tree.is_complete() }
+  claim before Walk.advance {
+    after Walk.advance returned _ { had_time(deadline) }
+  }
 
   var state = Walk {
     budgets,
@@ -132,6 +135,10 @@ fn Walk.enter(edit self, take folder: Folder, id: Id, edit findings: List<Findin
 
 // Returns at most `room` names in descending order, and whether they're all that the folder has.
 fn list_up_to(folder: Folder, room: Size, deadline: Deadline) -> (List<List<u8>>, Bool) {
+  claim before handles.next_entries {
+    after handles.next_entries returned _ { had_time(deadline) }
+  }
+
   var names = List<List<u8>>()
   while names.size <= room {
     deadline.check()

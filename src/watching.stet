@@ -5,7 +5,7 @@
 import io { Folder }
 import system { FileKind, FsError }
 import unix { Watcher }
-import ./budgets { Budgets, Deadline, OutOfTime }
+import ./budgets { Budgets, Deadline, OutOfTime, had_time }
 import ./handles
 import ./trees { Entry, Tree, top }
 import ./verdicts { Finding }
@@ -24,6 +24,18 @@ type Listed { name: List<u8>, kind: FileKind, parent: Size? = none, depth: Size 
 
 // Watches all of an upload, or none of it. It gives up wherever the walk would leave something out.
 pub fn start(path: Path, budgets: Budgets, deadline: Deadline) -> Coverage {
+  claim before handles.watch {
+    after handles.watch returned _ { had_time(deadline) }
+  }
+
+  claim before handles.next_entries {
+    after handles.next_entries returned _ { had_time(deadline) }
+  }
+
+  claim before handles.metadata_in {
+    after handles.metadata_in returned _ { had_time(deadline) }
+  }
+
   Coverage.watched(Watches(path, budgets, deadline)) catch e {
     match e {
       FsError(cause) => :unwatched(cause)
