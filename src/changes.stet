@@ -18,9 +18,27 @@ pub fn settling_time(upload: Metadata) -> Duration {
   if upload.changed.subsecond_nanos == 0 { 2020ms } else { 20ms }
 }
 
+spec fn is_untouched(first: Metadata, look: Look, started: FileTime) -> Bool {
+  second = look.metadata
+  (second.device, second.inode, second.kind) == (first.device, first.inode, first.kind)
+    and (second.mode, second.size, second.links) == (first.mode, first.size, first.links)
+    and second.changed == first.changed
+    and second.changed <= started
+    and look.has_writer == false
+}
+
 // Looks at every entry again. If it finds nothing, the upload was just as `tree` has it from the
 // start of the walk until the start of this call.
 pub fn recheck(path: Path, tree: Tree, started: FileTime, deadline: Deadline) -> Finding? {
+  claim if succeeds { Deadline.check never failed }
+  claim if succeeds and result is none {
+    every node in tree.nodes {
+      any look_again(_, again, _) returned look {
+        identical(again, node) and is_untouched(node.entry.metadata, look, started)
+      }
+    }
+  }
+
   claim before look_again {
     after look_again returned _ { had_time(deadline) }
   }

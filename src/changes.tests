@@ -23,3 +23,8 @@ test "an archive's dates in the future aren't a change, but a stamp after the st
   stamped = Metadata { ..plain(:file), changed: later }
   expect has_changed(stamped, stamped, started)
 }
+
+test "the wait outlasts a tick of the disk's clock" {
+  expect settling_time(Metadata { ..plain(:folder), changed: FileTime.from_seconds(5) }) == 2020ms
+  expect settling_time(Metadata { ..plain(:folder), changed: FileTime.from_seconds(5, 1) }) == 20ms
+}

@@ -136,6 +136,10 @@ pub fn watch(watcher: Watcher, upload: Path, relative: [u8]) -> Int {
 
 // A watcher can't be polled, so this waits for a moment if nothing has changed.
 pub fn first_change(watcher: Watcher) -> Change? {
+  claim if succeeds and result is none {
+    Watch.read returned :timed_out and Watch.read never returned :ok(_)
+  }
+
   match tasks.limit_waits(5ms, () => Watch.read(watcher)) {
     :ok(changes) => changes[0]
     :timed_out => none

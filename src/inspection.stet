@@ -26,11 +26,15 @@ pub fn inspect(path: Path, policy: Policy) -> Inspection {
 
   claim if succeeds and result.findings.is_empty() { Deadline.check never failed }
   claim if succeeds and result.findings.is_empty() {
-    changes.recheck returned none and handles.first_change returned none
+    watching.start returned :watched(_)
+      and handles.first_change returned none
+      and any changes.recheck(_, rechecked, _, _) returned none {
+        identical(rechecked, result.tree)
+      }
   }
 
   // The watches span the walk and the recheck.
-  claim before walking.walk { watching.start returned _ }
+  claim before walking.walk { watching.start returned _ and Deadline.sleep returned _ }
   claim before handles.watch { walking.walk never called }
   claim before handles.first_change { changes.recheck returned none }
 

@@ -90,6 +90,16 @@ test "an upload that can't be watched, or whose changes were lost, goes to revie
   expect inspect("up", policy()).findings.map(finding => finding.reason) == [:unwatched]
 }
 
+test "a read of the watches that fails or is cut short doesn't count as quiet" {
+  make_upload()
+  Watch.read.answer_next(each(:failed(:other), :malformed))
+  expect inspect("up", policy()).findings.map(finding => finding.reason) == [:unwatched]
+
+  Watch.read.answer_next(:canceled)
+  Watch.read.answer_next(:ok([unix.Change { id: -1, kind: :events_lost }]))
+  expect reported() == ["review", `review: changed during inspection: "."`]
+}
+
 test "a writer who leaves no stamp, and is gone before the walk, is still noticed" {
   make_upload()
   FakeWatch.new().after(10ms, :closed_after_write, "up/a/b/c")

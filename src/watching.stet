@@ -24,6 +24,7 @@ type Listed { name: List<u8>, kind: FileKind, parent: Size? = none, depth: Size 
 
 // Watches all of an upload, or none of it. It gives up wherever the walk would leave something out.
 pub fn start(path: Path, budgets: Budgets, deadline: Deadline) -> Coverage {
+  claim if succeeds { Deadline.check never failed }
   claim before handles.watch {
     after handles.watch returned _ { had_time(deadline) }
   }
@@ -45,8 +46,9 @@ pub fn start(path: Path, budgets: Budgets, deadline: Deadline) -> Coverage {
   }
 }
 
-// Returns none only if the upload is watched, and no change to it has been reported.
 pub fn Coverage.objection(self, tree: Tree) -> Finding? {
+  claim if result is none { self is :watched(_) and handles.first_change returned none }
+
   match self {
     :watched(watches) => watches.first_change(tree) catch cause { unwatched(cause) }
     :unwatched(cause) => unwatched(cause)
