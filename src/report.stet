@@ -5,19 +5,48 @@ import ./verdicts { Finding, Reason }
 // A longer path or target is shown by this many bytes from each end.
 const shown_at_each_end = 40
 
+spec fn is_printable(text: [u8]) -> Bool {
+  every byte in text { 0x20 <= byte <= 0x7e }
+}
+
+// Details are the inspector's own words, so they aren't escaped.
+spec fn are_printable(findings: [Finding]) -> Bool {
+  findings.all(finding => is_printable(finding.detail))
+}
+
+spec fn has_lines(text: [u8], count: Int) -> Bool {
+  text.count(byte => byte == '\n') == count
+    and every byte in text { byte == '\n' or 0x20 <= byte <= 0x7e }
+}
+
+spec fn count_found(reasons: [Reason], findings: [Finding]) -> Int {
+  reasons.count(reason => findings.any(finding => finding.reason == reason))
+}
+
 // The verdict, and then a line for each reason, with its smallest example.
 pub fn render(tree: Tree, findings: [Finding]) -> Text {
-  var report = "{verdicts.decide(findings).name}\n"
-  for reason in Reason.all {
-    found = findings.filter(finding => finding.reason == reason)
-    smallest = found.min_by(finding => example_size(tree, finding)) else continue
+  claim if are_printable(findings) { has_lines(result, 1 + count_found(Reason.all, findings)) }
 
-    report.add("  {verdicts.decide(found).name}: {reason.title}: {example(tree, smallest)}")
-    if found.size > 1 { report.add(", and {found.size - 1} more") }
-    report.add("\n")
+  var report = "{verdicts.decide(findings).name}\n"
+  for at, reason in Reason.all {
+    invariant if are_printable(findings) {
+      has_lines(report, 1 + count_found(Reason.all[..at], findings))
+    }
+
+    report.add(line_for(tree, findings, reason))
   }
 
   report
+}
+
+// It's empty if nothing was found for that reason.
+fn line_for(tree: Tree, findings: [Finding], reason: Reason) -> Text {
+  claim if are_printable(findings) { has_lines(result, count_found([reason], findings)) }
+
+  found = findings.filter(finding => finding.reason == reason)
+  smallest = found.min_by(finding => example_size(tree, finding)) else return ""
+  others = if found.size > 1 { ", and {found.size - 1} more" } else { "" }
+  "  {verdicts.decide(found).name}: {reason.title}: {example(tree, smallest)}{others}\n"
 }
 
 fn example_size(tree: Tree, finding: Finding) -> (Int, Int) {
@@ -26,6 +55,8 @@ fn example_size(tree: Tree, finding: Finding) -> (Int, Int) {
 }
 
 fn example(tree: Tree, finding: Finding) -> Text {
+  claim if is_printable(finding.detail) { is_printable(result) }
+
   var text = describe(tree, finding.at)
   if not finding.via.is_empty() {
     text.add(", through {finding.via.map(link => describe(tree, link)).join(", ")}")
@@ -36,12 +67,16 @@ fn example(tree: Tree, finding: Finding) -> Text {
 }
 
 fn describe(tree: Tree, id: Id) -> Text {
+  claim is_printable(result) and result.size <= 658
+
   path = quote(tree.path(id))
   target = tree.nodes[id].entry.target
   if target.is_empty() { path } else { "{path} -> {quote(target)}" }
 }
 
 fn quote(bytes: [u8]) -> Text {
+  claim is_printable(result) and result.size <= 327
+
   if bytes.size <= 2 * shown_at_each_end { return "\"{escape(bytes)}\"" }
 
   start = escape(bytes.first_items(shown_at_each_end))
@@ -52,6 +87,8 @@ fn quote(bytes: [u8]) -> Text {
 // Only printable ASCII is shown as it is, so a name can't start a line, steer a terminal or pass
 // for another name.
 fn escape(bytes: [u8]) -> Text {
+  claim is_printable(result) and result.size <= 4 * bytes.size
+
   var text = ""
   for byte in bytes {
     match byte {
