@@ -36,3 +36,9 @@ test "the top folder has to be the one that was examined" {
   FileInfo.stat.answer_next(:ok(metadata_at("other")))
   expect open_top("up") fails io.Error { reason: :changed, .. }
 }
+
+test "a mount's id is only left out if Linux has none to give" {
+  Fs.write_file("up/x", "")
+  FileInfo.id_of.answer_next(:failed(:other))
+  expect mount_of(open_top("up")) fails io.Error { reason: :other, .. }
+}

@@ -34,9 +34,13 @@ pub fn inspect(path: Path, policy: Policy) -> Inspection {
   }
 
   // The watches span the walk and the recheck.
-  claim before walking.walk { watching.start returned _ and Deadline.sleep returned _ }
+  claim before walking.walk { watching.start returned _ }
   claim before handles.watch { walking.walk never called }
   claim before handles.first_change { changes.recheck returned none }
+
+  claim before walking.walk {
+    any changes.settling_time returned wait { Deadline.sleep(_, wait) returned _ }
+  }
 
   time = policy.budgets.time
   deadline = Deadline.after(time)

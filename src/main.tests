@@ -37,6 +37,15 @@ test "a missing upload or a bad option gets no verdict" with scenarios {
   })
 }
 
+test "the default limits are those in README.md" with scenarios {
+  with_upload(() => {
+    help = run_command("--help").stdout
+    for limit in ["32", "50000", "30s", "268435456"] {
+      expect help.contains("({limit} by default)")
+    }
+  })
+}
+
 const most_operations = 80
 
 test "time can run out at any call to the disk" with scenarios {

@@ -64,3 +64,9 @@ test "links that double at each level take linear work" {
   expect route_of(entries) is Route { place: :at(0), hops: 41, .. }
   expect route_of(entries + [link("x", "200/..")]).place == :outside
 }
+
+test "a route names only the first three links on its way" {
+  var entries: List<Entry> = [file("0")]
+  for number in 1..=9 { entries.push(link("{number}", "{number - 1}")) }
+  expect route_of(entries).via == [9, 8, 7]
+}

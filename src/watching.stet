@@ -75,8 +75,10 @@ fn Watches.new(path: Path, budgets: Budgets, deadline: Deadline) -> Watches {
   watches
 }
 
-// Each folder is watched before it's listed, so a name is either listed or reported as new.
 fn Watches.add_folders(edit self, path: Path, budgets: Budgets, deadline: Deadline) {
+  // Each folder is watched before it's listed, so a name is either listed or reported as new.
+  claim before Watches.list(_, _, listing, _, _) { Watches.add(at: listing) returned _ }
+
   // This goes depth first, so `folders` always begins with the next one's ancestors.
   var folders: List<Folder> = [handles.open_top(path)], waiting: List<Size> = [0]
   mount = handles.mount_of(folders[0])

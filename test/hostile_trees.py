@@ -54,6 +54,7 @@ expect(
     'reject: enormous sparse file: "big" (1099511627776 bytes of holes)',
 )
 expect(inspect("sparse", "--max-holes", "1T"), "accept")
+expect(inspect("sparse", "--max-holes", str((1 << 40) - 1))[:1], "reject")
 
 write("hard/a")
 os.link("hard/a", "hard/b")
@@ -86,3 +87,9 @@ expect(
 )
 os.symlink(os.path.abspath("absolute/lib"), "absolute/y")
 expect(inspect("absolute")[:1], "reject")
+
+# Only the last byte of the longest target makes it leave.
+os.mkdir("longest")
+os.symlink("./" * 2046 + "/..", "longest/x")
+example = f'"{"./" * 20}"..."{"/." * 18}//.."'
+expect(inspect("longest"), "reject", f'reject: link leaves the add-on: "x" -> {example}')
