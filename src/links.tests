@@ -32,6 +32,11 @@ test "a link that leads nowhere goes to review" {
   ]
 }
 
+test "a link that only arrives by way of a missing name goes to review" {
+  expect reported([file("a"), link("b", "gone/../a")])
+    == ["review", `review: link to nothing: "b" -> "gone/../a"`]
+}
+
 test "a chain of 40 links works in Linux, and one of 41 doesn't" {
   var entries: List<Entry> = [file("0")]
   for number in 1..=40 { entries.push(link("{number}", "{number - 1}")) }

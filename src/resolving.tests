@@ -44,6 +44,8 @@ test "a target that only looks as if it climbs out is inside" {
 test "a path is followed through names that could be made later" {
   expect route_to("new/deeper") == Route { place: :missing(top, 2), is_broken: true }
   expect route_to(each("new/../d", "d/f/..")) == Route { place: :at(1), is_broken: true }
+  expect route_to("new/deeper/../..") == Route { place: :at(top), is_broken: true }
+  expect route_to("new/deeper/../../..").place == :outside
   expect route_to(each("d/f/", "d/f/.")) == Route { place: :at(2), is_broken: true }
   expect route_to(each("new/../..", "new/../d/up/..", "d/f/../../..")).place == :outside
 }
