@@ -1,6 +1,13 @@
 # Notes
 
 ## Open questions
+- **Does "during inspection" include the time that it takes to set the watches?** Here inspection
+  begins once they're all set. An earlier change is still noticed by its stamp, but a write through
+  a memory mapping may leave none, and is missed if the file is closed before its folder is watched.
+  The folders take some tens of milliseconds for 40,000 files in 200 folders, and about half a
+  second for 24,000 folders. A file that was opened by a name that's since been removed needs its
+  own watch, which comes after those. Only watching the whole disk would close this gap, and that
+  takes root's privileges.
 - **Is an absolute link into the install folder an escape?** The spec judges links "by where the
   add-on will be installed", and also says that leaving counts "even if it comes back in". Here a
   target that goes straight down from `/` to the install folder, and then stays in it, is inside.
@@ -36,6 +43,7 @@
 - Inspection ends with a last read of the watches. A symbolic link has no watch of its own, so a new
   hard link to one, from outside, is only noticed until the link is looked at for the second time.
 - An entry whose change time is in the future counts as changed. Its modification time may be.
+- That an upload couldn't be watched is only reported if there's no other reason.
 - An upload with a path of over 4,095 bytes can't be watched, and so goes to review.
 - Holes are a file's size less its space on the disk, so what a disk compresses away counts too.
 - Owners, ACLs and extended attributes other than capabilities aren't judged.

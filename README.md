@@ -33,14 +33,14 @@ verdict, such as 2 for a bad option or an upload that can't be opened.
 | reject | A link that leaves the add-on. A pipe, socket or device. A file that's setuid or setgid, or has capabilities. An enormous sparse file. A hard link to something outside. A mounted folder. |
 | review | An exhausted budget. A change during inspection, or a file that's still open for writing. Something that couldn't be examined or watched. A world-writable or sticky entry, or a setuid or setgid folder. Sparse files that are enormous together. A link that leads nowhere or loops. A symbolic or hard link that depends on a part that wasn't seen. |
 
-The costliest trees tried within the default budgets took under 3 seconds and 240 MB.
+The costliest trees tried within the default budgets took under 8 seconds and 250 MB.
 
 ## Running it well
 - **A verdict is about the upload as it was.** Nobody untrusted should be able to write to it between
-  inspection and installation.
+  unpacking and installation.
 - Run it as the user who owns the upload. Linux tells only that user and root whether a file is still
   open for writing, and where it won't tell, the upload goes to review.
-- Accepting an upload takes /proc, and an inotify watch for each file and folder. Keep
+- An inspection takes /proc, and an inotify watch for each file and folder. Keep
   `fs.inotify.max_user_watches` above `--max-entries` for each run at a time, or large uploads will
   go to review.
 - Keep the holding folder on a local disk. The time budget is checked between system calls, so it
@@ -50,13 +50,23 @@ The costliest trees tried within the default budgets took under 3 seconds and 24
 The inspector reads the upload into a tree in memory, and judges that. It's **proved** that:
 - The tree never has more entries or levels than the budgets allow.
 - The verdict is accept exactly when nothing was found, and no other verdict has exit code 0.
-- If nothing was found, every folder in the tree is marked as fully listed, no check of the time
-  budget failed, and the check for changes ran and reported none.
+- If nothing was found, every folder in the tree is marked as fully listed, and no check of the time
+  budget failed.
+- A check of the time fails exactly when the deadline has come. One has to pass between any two
+  watches, any two batches of a folder's names, and any two entries of the walk or the second look.
+- If nothing was found, every entry in the tree got a second look. It showed the same file, mode,
+  size, count of links and change time, no change time after the start, and no writer.
+- If nothing was found, watching was set up before the walk, and a read of the watches after the
+  second look gave no change.
+- A folder is only used if, once open, it has the device and inode that it had when it was examined.
 - If nothing was found, the tree has no special file, no setuid, setgid, sticky or world-writable
   file or folder, no file with capabilities or more holes than the limit, and no file with more hard
   links than it has names in the tree.
 - If nothing was found, every link ends at an entry of the installed add-on, and never leaves it on
   the way. That's by a model of Linux's lookup, in src/lookup.stet.
+- A report has one line for the verdict and one for each reason found, all in printable ASCII,
+  whatever names and targets hold. That assumes that the inspector's own words in brackets are
+  printable. A path or a target is shown in at most 327 bytes.
 - The program only reads the disk.
 
 These are **only tested**:
@@ -64,7 +74,14 @@ These are **only tested**:
   is given.
 - That relative links resolve as they really do in Linux, on 200 random tangles. Absolute ones have
   examples.
-- That changes are noticed, that time runs out when it should, and that a swapped link never leads
-  outside. Those are tried before each call to a simulated disk, and swaps are raced on a real one.
-- Mounts and denied permissions, on the simulated disk alone.
-- That the report stays small, and that no name can forge a line of it.
+- That every file and folder gets a watch, that the second look reads the right entry, that changes
+  are noticed, and that a swapped link never leads outside. Changes and swaps are tried before each
+  call to a simulated disk. On a real one, swaps are raced, and a mapped file is written and closed
+  in the middle of the walk.
+- That the deadline is the one that was asked for, and that resolving links stops at it.
+- Mounts, bind mounts, denied permissions and writers that Linux won't tell about, on the simulated
+  disk alone.
+- That each example is the smallest, and names at most three other links.
+
+Two changes **can be missed**, at the two ends of a run. NOTES.md has both: a write through a memory
+mapping that's closed before its watch is set, and a late hard link to a symbolic link.
