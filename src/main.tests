@@ -37,6 +37,17 @@ test "a missing upload or a bad option gets no verdict" with scenarios {
   })
 }
 
+test "an upload whose name asks for help gets no verdict" with scenarios {
+  with_upload(() => {
+    stderr = "addon-gate: --help and -h have to be given alone. For an upload with such a name, "
+      + "put ./ before it (see --help)\n"
+    name = each("--help", "-h")
+    expect gate(name) == CommandResult { exit_code: 2, stderr }
+    expect run_command("--install-at /opt/chat {name}") == CommandResult { exit_code: 2, stderr }
+    expect run_command(name).exit_code == 0
+  })
+}
+
 test "the default limits are those in README.md" with scenarios {
   with_upload(() => {
     help = run_command("--help").stdout
