@@ -47,15 +47,25 @@ fn Options.policy(self) -> Policy {
   }
 }
 
+spec fn was_accepted() -> Bool {
+  any inspection.inspect(_, _) returned found { found.findings.is_empty() }
+}
+
+// An inspection takes at least two arguments, so nobody is waiting for a verdict.
+spec fn has_one_argument() -> Bool {
+  any Env.args returned arguments { arguments.size == 1 }
+}
+
 fn main() -> u8 {
+  claim if result == 0 { was_accepted() or has_one_argument() }
+  claim Exit.quit never called
+
   options = cli.read<Options>("addon-gate") catch e { return cli.report(e) }
   run(options) catch e { io.report(no_verdict, "addon-gate: {e}") }
 }
 
 fn run(options: Options) -> u8 {
-  claim if succeeds and result == 0 {
-    any inspection.inspect(_, _) returned found { found.findings.is_empty() }
-  }
+  claim if succeeds and result == 0 { was_accepted() }
 
   // Without this limit, opening a file that another program has leased could block for a minute.
   Inspection { tree, findings } = tasks.limit_waits(options.max_time, () => {
