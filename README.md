@@ -18,7 +18,8 @@ That prints:
       reject: special file: "lib/events" (named pipe)
 
 It exits with **0 for accept, 3 for review and 4 for reject**. Any other code means that there's no
-verdict, such as 2 for a bad option or an upload that can't be opened.
+verdict, such as 2 for a bad option or an upload that can't be opened. `--help` exits with 0 too, so
+it has to be given alone.
 
 | Option | Default | Meaning |
 |-|-|-|

@@ -60,8 +60,22 @@ fn main() -> u8 {
   claim if result == 0 { was_accepted() or has_one_argument() }
   claim Exit.quit never called
 
-  options = cli.read<Options>("addon-gate") catch e { return cli.report(e) }
+  options = cli.read<Options>("addon-gate", prints_help: false) catch e { return report_usage(e) }
   run(options) catch e { io.report(no_verdict, "addon-gate: {e}") }
+}
+
+// Help exits with 0, as accept does, and a member may have named an upload --help.
+fn report_usage(error: cli.Error) -> u8 {
+  if error.reason is :help and Env.args().size != 1 {
+    return cli.report(
+      cli.invalid(
+        "addon-gate",
+        "--help and -h have to be given alone. For an upload with such a name, put ./ before it",
+      )
+    )
+  }
+
+  cli.report(error)
 }
 
 fn run(options: Options) -> u8 {
