@@ -1,0 +1,128 @@
+// Swaps a folder for a link in the middle of an inspection, and notes what the inspector reaches.
+import file_details
+import io
+import system { At, Disks, FakeDisk, OpenFile }
+import unix { FakeWatch, Metadata, Watcher }
+import ./budgets { Budgets }
+import ./inspection { Policy }
+import ./samples
+import ./verdicts { Reason }
+
+with Fs, Disk, FileInfo, FileControl, Disks = FakeDisk.new(), Watch = FakeWatch.new()
+
+// All that's in the decoy has this mode, and nothing else does.
+const decoy_mode = 0o750
+
+// Makes the upload hold/up, and a decoy with the same names in it.
+fn make_upload_and_decoy() {
+  for top in ["hold", "decoy"] {
+    for name in ["a/b", "a/c", "d"] { Fs.write_file("{top}/up/{name}", "") }
+  }
+
+  decoy = io.Folder.open_to_edit("decoy")
+  for entry in decoy.walk(enter: _ => true) {
+    file_details.set_metadata(decoy, entry.name, mode: decoy_mode)
+  }
+}
+
+fn reasons(upload: Path) -> List<Reason> {
+  budgets = Budgets { depth: 9, entries: 99, time: 1m }
+  policy = Policy { install: samples.install_folder(), budgets, max_holes: 0 }
+  with Watch = WatchSpy {}, FileInfo = DiskSpy {} {
+    inspection.inspect(upload, policy).findings.map(finding => finding.reason)
+  }
+}
+
+type Victim = holding_folder | upload | subfolder
+
+fn swap_for_link(victim: Victim) {
+  match victim {
+    :holding_folder => replace_with_link(".", "hold", "decoy")
+    :upload => replace_with_link("hold", "up", "../decoy/up")
+    :subfolder => replace_with_link("hold/up", "a", "../../decoy/up/a")
+  }
+}
+
+fn replace_with_link(parent: Path, name: Str, target: Path) {
+  (from, to) = (io.Folder.open_to_edit(parent), io.Folder.open_to_edit("."))
+  expect FileControl.rename_new_in(from.handle, name, to.handle, "moved") is :done
+  file_details.make_symlink(target, "{parent}/{name}")
+}
+
+type Contact = examined | listed | watched
+
+port Attack {
+  take_turn()
+  note(contact: Contact, reached: Metadata)
+  note_watch(path: Path)
+}
+
+type Swapper {
+  victim: Victim,
+  turns_left: Int,               // before the swap
+  contacts: List<Contact> = [],  // the inspector's, with the decoy
+}
+
+Swapper is Attack {
+  fn take_turn(edit self) {
+    if @turns_left == 0 {
+      swap_for_link(@victim) catch _ { panic("the victim is there") }
+    }
+
+    @turns_left -= 1
+  }
+
+  fn note(edit self, contact: Contact, reached: Metadata) {
+    if reached.mode == decoy_mode { @contacts.push(contact) }
+  }
+
+  fn note_watch(edit self, path: Path) {
+    if FileInfo.stat(:path(path), follow: true) is :ok(reached) { @note(:watched, reached) }
+  }
+}
+
+// Gives the attack a turn before and after each look at a name.
+type DiskSpy {}
+
+DiskSpy is FileInfo {
+  forward stat_of, id_of, open_parent, read_folder, read_link_in, disk_space
+  forward get_attribute, read_attributes, check_access, has_writer_in, real_path_of
+  forward take_cause, forget_causes, are_new_files_private
+
+  fn stat(self, at: At, follow: Bool) -> FileInfo.stat {
+    Attack.take_turn()
+    answer = FileInfo.stat(at, follow)
+
+    // Asking where the upload's own path leads is how a swap is noticed.
+    if at is :below(_, _) and answer is :ok(reached) { Attack.note(:examined, reached) }
+    Attack.take_turn()
+    answer
+  }
+
+  fn read_names(self, folder: OpenFile, start: Bool) -> FileInfo.read_names {
+    if FileInfo.stat_of(folder) is :ok(reached) { Attack.note(:listed, reached) }
+    FileInfo.read_names(folder, start)
+  }
+}
+
+// Gives it a turn after each watch.
+type WatchSpy {}
+
+WatchSpy is Watch {
+  forward open, add_tree, remove, read, close
+
+  fn add(self, watcher: Watcher, path: Path) -> Watch.add {
+    Attack.note_watch(path)
+    answer = Watch.add(watcher, path)
+    Attack.take_turn()
+    answer
+  }
+}
+
+test "the watches don't follow a link that takes the upload's place" {
+  make_upload_and_decoy()
+  with Attack = Swapper { victim: :upload, turns_left: 6 } {
+    expect reasons("hold/up") == [:changed]
+    expect Attack.contacts == []
+  }
+}
