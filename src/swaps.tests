@@ -126,3 +126,19 @@ test "the watches don't follow a link that takes the upload's place" {
     expect Attack.contacts == []
   }
 }
+
+const most_turns = 80
+
+test "whichever folder is swapped, and whenever, the inspector doesn't go on outside" {
+  make_upload_and_decoy()
+  (victim, turn) = (each(Victim.all), each(1..=most_turns))
+  upload: Path = if each(true, false) { "hold/up" } else { "hold/up/." }
+  with Attack = Swapper { victim, turns_left: turn } {
+    _ = reasons(upload) catch io.Error { reason: :changed, .. } {}
+
+    // A watch takes a path, so a swap at or above the upload can divert the one that's being set.
+    is_one_stray_watch = victim is not :subfolder and Attack.contacts == [:watched]
+    if not is_one_stray_watch { expect Attack.contacts == [] }
+    if turn == most_turns { expect Attack.turns_left >= 0 }  // So no turn was left out.
+  }
+}
