@@ -6,7 +6,7 @@ import io { Folder }
 import system { FileTime }
 import unix { Metadata }
 import ./budgets { Deadline, had_time }
-import ./handles
+import ./handles { Upload }
 import ./trees { Node, Tree }
 import ./verdicts { Finding }
 import ./walking
@@ -29,7 +29,7 @@ spec fn is_untouched(first: Metadata, look: Look, started: FileTime) -> Bool {
 
 // Looks at every entry again. If it finds nothing, the upload was just as `tree` has it from the
 // start of the walk until the start of this call.
-pub fn recheck(path: Path, tree: Tree, started: FileTime, deadline: Deadline) -> Finding? {
+pub fn recheck(upload: Upload, tree: Tree, started: FileTime, deadline: Deadline) -> Finding? {
   claim if succeeds { Deadline.check never failed }
   claim if succeeds and result is none {
     every node in tree.nodes {
@@ -46,7 +46,7 @@ pub fn recheck(path: Path, tree: Tree, started: FileTime, deadline: Deadline) ->
   var folders = List<Folder>()
   for id, node in tree.nodes {
     deadline.check()
-    Look { metadata, has_writer } = look_again(path, node, edit folders) catch e {
+    Look { metadata, has_writer } = look_again(upload, node, edit folders) catch e {
       return walking.failure_at(id, e.reason)
     }
 
@@ -66,10 +66,10 @@ pub fn recheck(path: Path, tree: Tree, started: FileTime, deadline: Deadline) ->
 data Look { metadata: Metadata, has_writer: Bool? = false }
 
 // The nodes come depth first, so `folders` always begins with this one's ancestors.
-fn look_again(path: Path, node: Node, edit folders: List<Folder>) -> Look {
+fn look_again(upload: Upload, node: Node, edit folders: List<Folder>) -> Look {
   folders.truncate(node.depth)
   parent = folders.last() else {
-    folders.push(handles.open_top(path))
+    folders.push(upload.reopen())
     return Look { metadata: handles.metadata_of(folders[0]) }
   }
 

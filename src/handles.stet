@@ -1,7 +1,7 @@
 // The inspector's only contact with the disk.
 //
-// Only the top folder is opened by its path. All else is examined by one name in a folder that's
-// already open, and no link is followed, so no swap can redirect it.
+// The upload's path is only used to open its top folder and to set watches. All else is examined by
+// one name in a folder that's already open, and no link is followed, so no swap can redirect it.
 import file_details
 import io { Folder }
 import system
@@ -13,21 +13,52 @@ spec fn is_same(opened: Metadata, examined: Metadata) -> Bool {
   opened.device == examined.device and opened.inode == examined.inode
 }
 
-// Opens the upload's folder, which mustn't be a link itself.
-pub fn open_top(path: Path) -> Folder {
+// An upload's own folder. Its path is private, since it may come to lead somewhere else.
+pub type Upload {
+  path: Path,
+  pub readonly metadata: Metadata,
+  held: Folder,  // kept open so that nothing else can be given its inode
+}
+
+// The folder mustn't be a link itself.
+pub fn Upload.open(path: Path) -> Upload {
   claim if succeeds {
-    last metadata_at returned examined
-      and last metadata_of returned opened
-      and examined.kind is :folder
-      and is_same(opened, examined)
+    last metadata_at returned examined and result.metadata == examined
   }
 
-  seen = metadata_at(path)
-  if seen.kind is :link { fail io.error(path, :link) }
-  if seen.kind is not :folder { fail io.error(path, :not_folder) }
+  claim if succeeds { result.metadata.kind is :folder }
+
+  metadata = metadata_at(path)
+  if metadata.kind is :link { fail io.error(path, :link) }
+  if metadata.kind is not :folder { fail io.error(path, :not_folder) }
+  Upload { path, metadata, held: open_top(path, metadata) }
+}
+
+// Each pass needs a handle of its own, since a handle keeps its place in a listing.
+pub fn Upload.reopen(self) -> Folder {
+  claim if succeeds {
+    last metadata_of returned opened and is_same(opened, @metadata)
+  }
+
+  @check_in_place()
+  open_top(@path, @metadata)
+}
+
+pub fn Upload.check_in_place(self) {
+  claim if succeeds {
+    last metadata_at returned found and is_same(found, @metadata)
+  }
+
+  if not metadata_at(@path).is_same_file(@metadata) { fail io.error(@path, :changed) }
+}
+
+fn open_top(path: Path, examined: Metadata) -> Folder {
+  claim if succeeds {
+    last metadata_of returned opened and is_same(opened, examined)
+  }
 
   folder = Folder.open_to_read(path)
-  if not metadata_of(folder).is_same_file(seen) { fail io.error(path, :changed) }
+  if not metadata_of(folder).is_same_file(examined) { fail io.error(path, :changed) }
   folder
 }
 
@@ -118,16 +149,18 @@ pub fn open_watcher() -> Watcher {
   }
 }
 
-// Watches the entry at `relative`, and returns the id that its changes will carry. Linux only
-// takes a path for this, and `inside` keeps a link on that path from leading out of the upload.
-pub fn watch(watcher: Watcher, upload: Path, relative: [u8]) -> Int {
+// Watches the entry at `relative`, and returns the id that its changes will carry. This takes a
+// path, and `inside` keeps a link in the upload from leading out of it. A link in place of the
+// upload or a folder above it would be followed, so that's checked for each time.
+pub fn watch(watcher: Watcher, upload: Upload, relative: [u8]) -> Int {
   text = system.decode_file_name(relative)
   path = if text.is_empty() {
-    upload
+    upload.path
   } else {
-    upload.inside(text) else panic("its names were listed")
+    upload.path.inside(text) else panic("its names were listed")
   }
 
+  upload.check_in_place()
   match Watch.add(watcher, path) {
     :ok(id) => id
     :failed(reason) => fail reason

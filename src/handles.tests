@@ -4,7 +4,7 @@ with Fs, Disk, FileInfo, FileControl = FakeDisk.new()
 
 // Examines up/x, and then puts what's at `other` in its place.
 fn examine_and_swap() -> (Folder, Entry) {
-  upload = open_top("up")
+  upload = Upload.open("up").reopen()
   entry = Entry { name: "x".bytes, metadata: metadata_in(upload, "x") }
   io.rename("up/x", "moved")
   io.rename("other", "up/x")
@@ -34,11 +34,11 @@ test "a file that's swapped isn't judged by the other's capabilities" {
 test "the top folder has to be the one that was examined" {
   for path in ["up/x", "other/x"] { Fs.write_file(path, "") }
   FileInfo.stat.answer_next(:ok(metadata_at("other")))
-  expect open_top("up") fails io.Error { reason: :changed, .. }
+  expect Upload.open("up") fails io.Error { reason: :changed, .. }
 }
 
 test "a mount's id is only left out if Linux has none to give" {
   Fs.write_file("up/x", "")
   FileInfo.id_of.answer_next(:failed(:other))
-  expect mount_of(open_top("up")) fails io.Error { reason: :other, .. }
+  expect mount_of(Upload.open("up").reopen()) fails io.Error { reason: :other, .. }
 }

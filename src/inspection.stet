@@ -2,7 +2,7 @@
 import system { FileTime }
 import ./budgets { Budgets, Deadline, OutOfTime }
 import ./changes
-import ./handles
+import ./handles { Upload }
 import ./hazards
 import ./install { InstallFolder }
 import ./links
@@ -33,6 +33,13 @@ pub fn inspect(path: Path, policy: Policy) -> Inspection {
       }
   }
 
+  // Every pass starts from the same folder, and its path is checked again for each watch.
+  claim Upload.open.calls.size <= 1
+  claim before Watch.add {
+    Upload.check_in_place returned _
+      and after Watch.add returned _ { Upload.check_in_place returned _ }
+  }
+
   // The watches span the walk and the recheck.
   claim before walking.walk { watching.start returned _ }
   claim before handles.watch { walking.walk never called }
@@ -45,14 +52,15 @@ pub fn inspect(path: Path, policy: Policy) -> Inspection {
   time = policy.budgets.time
   deadline = Deadline.after(time)
   started = FileTime.of(Clock.now())
-  upload = handles.open_top(path)
-  var tree = Tree.new(handles.metadata_of(upload)), findings = List<Finding>(), is_late = false
+  upload = Upload.open(path)
+  folder = upload.reopen()
+  var tree = Tree.new(upload.metadata), findings = List<Finding>(), is_late = false
   var coverage = Coverage.unwatched(:canceled)
 
   {
-    coverage = watching.start(path, policy.budgets, deadline)
-    deadline.sleep(changes.settling_time(tree.nodes[top].entry.metadata))
-    walking.walk(upload, policy.budgets, deadline, edit tree, edit findings)
+    coverage = watching.start(upload, policy.budgets, deadline)
+    deadline.sleep(changes.settling_time(upload.metadata))
+    walking.walk(folder, policy.budgets, deadline, edit tree, edit findings)
   } catch OutOfTime(_) {
     is_late = true
   }
@@ -64,7 +72,7 @@ pub fn inspect(path: Path, policy: Policy) -> Inspection {
 
   {
     links.judge(tree, policy.install, deadline, edit findings)
-    change = changes.recheck(path, tree, started, deadline) else coverage.objection(tree)
+    change = changes.recheck(upload, tree, started, deadline) else coverage.objection(tree)
     deadline.check()
   } catch OutOfTime(_) {
     is_late = true

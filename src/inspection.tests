@@ -203,9 +203,9 @@ test "whenever time runs out, the work stops within one entry" with Clock = Slow
 test "what was seen before time ran out is still judged" with Clock = SlowDisk {} {
   for number in 0..20 { Fs.write_file("up/{number}", "") }
   file_details.chmod("up/0", 0o4755)
-  expect reported(policy(time: 35s)) == [
+  expect reported(policy(time: 57s)) == [
     "reject",
     `reject: setuid or setgid file: "0" (mode 4755)`,
-    `review: time budget exhausted: "." (the limit is 35s)`,
+    `review: time budget exhausted: "." (the limit is 57s)`,
   ]
 }

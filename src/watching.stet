@@ -6,7 +6,7 @@ import io { Folder }
 import system { FileKind, FsError }
 import unix { Watcher }
 import ./budgets { Budgets, Deadline, OutOfTime, had_time }
-import ./handles
+import ./handles { Upload }
 import ./trees { Entry, Tree, top }
 import ./verdicts { Finding }
 
@@ -23,7 +23,7 @@ pub type Watches {
 type Listed { name: List<u8>, kind: FileKind, parent: Size? = none, depth: Size = 0 }
 
 // Watches all of an upload, or none of it. It gives up wherever the walk would leave something out.
-pub fn start(path: Path, budgets: Budgets, deadline: Deadline) -> Coverage {
+pub fn start(upload: Upload, budgets: Budgets, deadline: Deadline) -> Coverage {
   claim if succeeds { Deadline.check never failed }
   claim before handles.watch {
     after handles.watch returned _ { had_time(deadline) }
@@ -37,7 +37,7 @@ pub fn start(path: Path, budgets: Budgets, deadline: Deadline) -> Coverage {
     after handles.metadata_in returned _ { had_time(deadline) }
   }
 
-  Coverage.watched(Watches(path, budgets, deadline)) catch e {
+  Coverage.watched(Watches(upload, budgets, deadline)) catch e {
     match e {
       FsError(cause) => :unwatched(cause)
       io.Error(error) => :unwatched(error.reason)
@@ -59,28 +59,29 @@ fn unwatched(cause: FsError) -> Finding {
   Finding { reason: :unwatched, at: top, detail: "{cause}" }
 }
 
-fn Watches.new(path: Path, budgets: Budgets, deadline: Deadline) -> Watches {
+fn Watches.new(upload: Upload, budgets: Budgets, deadline: Deadline) -> Watches {
+  deadline.check()
   var watches = Watches {
     watcher: handles.open_watcher(),
     listed: [Listed { name: [], kind: :folder }],
   }
 
   // Folders come first, since one watch on each covers nearly all writers of its files at once.
-  watches.add_folders(path, budgets, deadline)
+  watches.add_folders(upload, budgets, deadline)
   for at in 0..watches.listed.size {
     deadline.check()
-    if watches.listed[at].kind is :file { watches.add(path, at) }
+    if watches.listed[at].kind is :file { watches.add(upload, at) }
   }
 
   watches
 }
 
-fn Watches.add_folders(edit self, path: Path, budgets: Budgets, deadline: Deadline) {
+fn Watches.add_folders(edit self, upload: Upload, budgets: Budgets, deadline: Deadline) {
   // Each folder is watched before it's listed, so a name is either listed or reported as new.
   claim before Watches.list(_, _, listing, _, _) { Watches.add(at: listing) returned _ }
 
   // This goes depth first, so `folders` always begins with the next one's ancestors.
-  var folders: List<Folder> = [handles.open_top(path)], waiting: List<Size> = [0]
+  var folders: List<Folder> = [upload.reopen()], waiting: List<Size> = [0]
   mount = handles.mount_of(folders[0])
   while waiting.pop() is some(at) {
     deadline.check()
@@ -92,7 +93,8 @@ fn Watches.add_folders(edit self, path: Path, budgets: Budgets, deadline: Deadli
       if handles.mount_of(folders[depth]) != mount { fail FsError.cross_device }
     }
 
-    @add(path, at)
+    deadline.check()
+    @add(upload, at)
     waiting.append(@list(folders[depth], at, budgets, deadline))
   }
 }
@@ -124,8 +126,8 @@ fn Watches.list(
   }
 }
 
-fn Watches.add(edit self, path: Path, at: Size) {
-  @positions[handles.watch(@watcher, path, @names_to(at).join("/"))] = at
+fn Watches.add(edit self, upload: Upload, at: Size) {
+  @positions[handles.watch(@watcher, upload, @names_to(at).join("/"))] = at
 }
 
 // The names on the way down from the top.

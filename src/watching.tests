@@ -12,7 +12,7 @@ fn make_upload() {
 
 // The paths that get a watch, in order.
 fn watched(depth: Size = 3, entries: Size = 8) -> List<Text> {
-  match start("up", Budgets { depth, entries, time: 1m }, Deadline.after(1m)) {
+  match start(Upload.open("up"), Budgets { depth, entries, time: 1m }, Deadline.after(1m)) {
     :watched(watches) =>
       watches.positions.map((_, at) => watches.names_to(at).join("/").utf8_lossy())
     :unwatched(cause) => fail cause
