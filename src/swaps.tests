@@ -142,3 +142,11 @@ test "whichever folder is swapped, and whenever, the inspector doesn't go on out
     if turn == most_turns { expect Attack.turns_left >= 0 }  // So no turn was left out.
   }
 }
+
+test "an upload that's replaced during its second look isn't accepted" {
+  make_upload_and_decoy()
+  with Attack = Swapper { victim: :holding_folder, turns_left: 40 } {
+    expect reasons("hold/up") == [:changed]
+    expect Attack.turns_left < 0
+  }
+}
