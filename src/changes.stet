@@ -39,6 +39,10 @@ pub fn recheck(upload: Upload, tree: Tree, started: FileTime, deadline: Deadline
     }
   }
 
+  claim if succeeds and result is none {
+    after look_again returned _ { Upload.check_in_place returned _ }
+  }
+
   claim before look_again {
     after look_again returned _ { had_time(deadline) }
   }

@@ -150,3 +150,13 @@ test "an upload that's replaced during its second look isn't accepted" {
     expect Attack.turns_left < 0
   }
 }
+
+test "whichever folder is swapped before the last look at the disk, the upload isn't accepted" {
+  make_upload_and_decoy()
+  with Attack = Swapper { victim: each(Victim.all), turns_left: each(1..=most_turns) } {
+    is_accepted = reasons("hold/up").is_empty() catch io.Error { reason: :changed, .. } { false }
+
+    // The very last turn comes after that look.
+    if Attack.turns_left != -1 { expect is_accepted == (Attack.turns_left >= 0) }
+  }
+}
