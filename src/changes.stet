@@ -7,7 +7,7 @@ import system { FileTime }
 import unix { Metadata }
 import ./budgets { Deadline, had_time }
 import ./handles { Upload }
-import ./trees { Node, Tree }
+import ./trees { Node, Tree, top }
 import ./verdicts { Finding }
 import ./walking
 
@@ -64,6 +64,8 @@ pub fn recheck(upload: Upload, tree: Tree, started: FileTime, deadline: Deadline
     if is_open { return Finding { reason: :open_for_writing, at: id } }
   }
 
+  // Swapping a folder above the upload stamps nothing in it, and wakes no watch.
+  upload.check_in_place() catch e { return walking.failure_at(top, e.reason) }
   none
 }
 
