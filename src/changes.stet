@@ -73,12 +73,27 @@ data Look { metadata: Metadata, has_writer: Bool? = false }
 
 // The nodes come depth first, so `folders` always begins with this one's ancestors.
 fn look_again(upload: Upload, node: Node, edit folders: List<Folder>) -> Look {
+  claim if succeeds {
+    if node.depth == 0 {
+      last handles.metadata_of returned seen and result.metadata == seen
+    } else {
+      last handles.metadata_in(_, node.entry.name) returned seen and result.metadata == seen
+    }
+  }
+
+  claim if succeeds and node.depth > 0 and node.entry.metadata.kind is :file {
+    last handles.has_writer(_, node.entry.name) returned answer and result.has_writer == answer
+  }
+
+  claim before handles.has_writer { handles.metadata_in never called }
+
   folders.truncate(node.depth)
-  parent = folders.last() else {
+  if node.depth == 0 {
     folders.push(upload.reopen())
     return Look { metadata: handles.metadata_of(folders[0]) }
   }
 
+  parent = folders[node.depth - 1]
   name = node.entry.name
   has_writer = if node.entry.metadata.kind is :file {
     handles.has_writer(parent, name)

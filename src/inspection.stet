@@ -33,6 +33,12 @@ pub fn inspect(path: Path, policy: Policy) -> Inspection {
       }
   }
 
+  // Stamps are compared with a time from before the upload was first looked at.
+  claim before Clock.now { Upload.open never called }
+  claim before changes.recheck(_, _, since, _) {
+    any Clock.now returned now { since == FileTime.of(now) }
+  }
+
   // Every pass starts from the same folder, and its path is checked again for each watch.
   claim Upload.open.calls.size <= 1
   claim before Watch.add {
