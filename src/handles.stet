@@ -100,6 +100,11 @@ pub fn kind_of(folder: Folder, entry: unix.Entry) -> system.FileKind {
 
 // Adds what an entry's metadata doesn't say. No contents are read, and no special file is opened.
 pub fn read_details(folder: Folder, edit entry: Entry) {
+  claim if succeeds and entry.metadata.kind is :file {
+    last file_details.attributes returned names
+      and (entry.has_capabilities or not names.has("security.capability".bytes))
+  }
+
   name = system.decode_file_name(entry.name)
   if entry.metadata.kind is :link {
     entry.target = file_details.link_target_in(folder, name)

@@ -19,7 +19,7 @@ pub data Inspection { tree: Tree, findings: List<Finding> }
 pub fn inspect(path: Path, policy: Policy) -> Inspection {
   claim if succeeds { walking.is_within(result.tree, policy.budgets) }
   claim if succeeds and result.findings.is_empty() {
-    result.tree.is_complete()
+    walking.is_fully_listed(result.tree)
       and hazards.has_no_hazard(result.tree, policy.max_holes)
       and lookup.every_link_stays_inside(result.tree, policy.install)
   }

@@ -23,6 +23,12 @@ pub spec fn is_within(tree: Tree, budgets: Budgets) -> Bool {
     and every node in tree.nodes { node.depth <= budgets.depth }
 }
 
+pub spec fn is_fully_listed(tree: Tree) -> Bool {
+  every node in tree.nodes {
+    if node.entry.metadata.kind is :folder { node.is_listed }
+  }
+}
+
 spec fn Walk.keeps_to_budgets(self, tree: Tree) -> Bool {
   waiting = @visits.sum(visit => visit.names.size)
   is_within(tree, @budgets)
@@ -55,7 +61,7 @@ pub fn walk(
   require tree.nodes.size == 1 and tree.nodes[top].depth == 0
   claim is_within(tree, budgets)
   claim if succeeds { Deadline.check never failed }
-  claim if succeeds and findings.is_empty() { tree.is_complete() }
+  claim if succeeds and findings.is_empty() { is_fully_listed(tree) }
   claim before Walk.advance {
     after Walk.advance returned _ { had_time(deadline) }
   }
