@@ -5,13 +5,17 @@ import ctypes
 import fcntl
 import mmap
 import os
+import select
 import signal
+import subprocess
 import threading
+import time
 
 from gate import expect, inspect, write
 
 AT_FDCWD = -100
 RENAME_EXCHANGE = 2
+IN_CLOSE_NOWRITE = 0x10
 # The runtime says this when it refuses to set a watch through the link that was swapped in.
 REFUSED_WATCH = r"(A link that points outside its folder was denied.*\n)?"
 
@@ -28,8 +32,8 @@ for number in range(200):
 os.symlink(os.path.abspath("outside"), "spare")
 
 
-def swap():
-    result = libc.renameat2(AT_FDCWD, b"up/folder", AT_FDCWD, b"spare", RENAME_EXCHANGE)
+def swap(folder=b"up/folder", link=b"spare"):
+    result = libc.renameat2(AT_FDCWD, folder, AT_FDCWD, link, RENAME_EXCHANGE)
     assert result == 0, os.strerror(ctypes.get_errno())
 
 
@@ -95,3 +99,37 @@ expect(
     'review: changed during inspection: "later/file"',
 )
 expect(inspect("mapped"), "accept")
+
+
+def inspect_and_swap_in_maze():
+    """Swaps a folder for a link into the maze, once it's listed and its files are being watched."""
+    events = libc.inotify_init()
+    assert libc.inotify_add_watch(events, b"slow/folder", IN_CLOSE_NOWRITE) >= 0
+    with concurrent.futures.ThreadPoolExecutor() as pool:
+        report = pool.submit(inspect, "slow", "--max-time", "1s")
+        assert select.select([events], [], [], 60)[0]
+        os.rename("maze", "slow/maze")
+        swap(b"slow/folder", b"entrance")
+        verdict = report.result()[0]
+
+    os.close(events)
+    swap(b"slow/folder", b"entrance")
+    os.rename("slow/maze", "maze")
+    return verdict
+
+
+# One lookup through these links takes many seconds, since each step is 1,900 folders down.
+bottom = "maze" + "/a" * 1900
+subprocess.run(["mkdir", "-p", bottom, "slow/folder"], check=True)
+for number in range(36):
+    os.symlink("../a/" * 800 + str(number + 1), f"{bottom}/{number}")
+os.symlink(f"{bottom}/0", "entrance")
+for number in range(20_000):
+    os.mknod(f"slow/folder/{number}")
+
+for _ in range(3):
+    started = time.monotonic()
+    assert inspect_and_swap_in_maze() == "review"
+    seconds = time.monotonic() - started
+    assert seconds < 4, f"a budget of 1 s took {seconds:.1f} s"
+subprocess.run(["rm", "-r", "maze"], check=True)
