@@ -79,6 +79,19 @@ test "time can run out at any call to the disk" with scenarios {
   })
 }
 
+test "wherever the disk stops answering, the run ends a second after its budget" with scenarios {
+  with_upload(() => {
+    (path, began) = (each("up", "up/a", "up/a/b", "up/c"), Clock.monotonic())
+    main_host().edit_disk(disk => { expect disk.stall(path) })
+    expect gate("up --max-time 5s") == CommandResult {
+      exit_code: 3,
+      stdout: "review\n  review: time budget exhausted: \".\" (the limit is 5s)\n",
+    }
+
+    expect Clock.monotonic() - began == 6s
+  })
+}
+
 type Tampering = add | remove | rewrite | chmod | hard_link | add_and_remove | swap_for_link
 
 fn tamper(how: Tampering) {
