@@ -10,6 +10,7 @@ import ./inspection { Inspection, Policy }
 import ./install { InstallFolder }
 import ./report
 import ./verdicts
+import ./watchdog
 
 claim never uses files except [files.read]
 
@@ -58,7 +59,7 @@ spec fn has_one_argument() -> Bool {
 
 fn main() -> u8 {
   claim if result == 0 { was_accepted() or has_one_argument() }
-  claim Exit.quit never called
+  claim before Exit.quit(code) { code == 3 }
 
   options = cli.read<Options>("addon-gate", prints_help: false) catch e { return report_usage(e) }
   run(options) catch e { io.report(no_verdict, "addon-gate: {e}") }
@@ -81,11 +82,26 @@ fn report_usage(error: cli.Error) -> u8 {
 fn run(options: Options) -> u8 {
   claim if succeeds and result == 0 { was_accepted() }
 
-  // Without this limit, opening a file that another program has leased could block for a minute.
-  Inspection { tree, findings } = tasks.limit_waits(options.max_time, () => {
-    inspection.inspect(options.upload.path(), options.policy())
-  })
+  (_, outcome) = tasks.race(() => watchdog.wait_out(options.max_time), () => inspect(options))
+  match outcome {
+    :inspected(Inspection { tree, findings }) => {
+      io.write_stdout(report.render(tree, findings))
+      verdicts.decide(findings).exit_code
+    }
+    :failed(error) => fail error
+  }
+}
 
-  io.write_stdout(report.render(tree, findings))
-  verdicts.decide(findings).exit_code
+type Outcome = inspected(Inspection) | failed(io.Error)
+
+fn inspect(options: Options) -> Outcome {
+  // A race starts this side first, and the watchdog has to start before any call can get stuck.
+  _ = tasks.sleep(0s)
+
+  // Without this limit, opening a file that another program has leased could block for a minute.
+  tasks.limit_waits(options.max_time, () => {
+    Outcome.inspected(inspection.inspect(options.upload.path(), options.policy()))
+  }) catch e {
+    :failed(e)
+  }
 }

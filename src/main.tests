@@ -3,7 +3,7 @@ import file_details
 import io
 import sim
 import tasks
-import server/scenarios { CommandResult, main_host, run_command }
+import server/scenarios { CommandResult, main_host, run_command, start_command }
 
 fn with_upload(scene: fn()) {
   scenarios.run(main, autostart: false, files: [("up/a/b", "1"), ("up/c", "2")], scene)
@@ -81,14 +81,15 @@ test "time can run out at any call to the disk" with scenarios {
 
 test "wherever the disk stops answering, the run ends a second after its budget" with scenarios {
   with_upload(() => {
-    (path, began) = (each("up", "up/a", "up/a/b", "up/c"), Clock.monotonic())
+    path = each("up", "up/a", "up/a/b", "up/c")
     main_host().edit_disk(disk => { expect disk.stall(path) })
-    expect gate("up --max-time 5s") == CommandResult {
-      exit_code: 3,
-      stdout: "review\n  review: time budget exhausted: \".\" (the limit is 5s)\n",
-    }
+    process = start_command("up --max-time 5s --install-at /opt/chat")
 
-    expect Clock.monotonic() - began == 6s
+    _ = tasks.sleep(5999ms)
+    expect process.exit_code() is none
+    _ = tasks.sleep(2ms)
+    expect process.exit_code() == 3
+    expect process.stdout() == "review\n  review: time budget exhausted: \".\" (the limit is 5s)\n"
   })
 }
 

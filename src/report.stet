@@ -39,6 +39,11 @@ pub fn render(tree: Tree, findings: [Finding]) -> Text {
   report
 }
 
+// The report for an inspection that never ended, so that what it found isn't known.
+pub fn render_abandoned(budget: Duration) -> Text {
+  "review\n  review: {Reason.out_of_time.title}: \".\" (the limit is {budget})\n"
+}
+
 // It's empty if nothing was found for that reason.
 fn line_for(tree: Tree, findings: [Finding], reason: Reason) -> Text {
   claim if are_printable(findings) { has_lines(result, count_found([reason], findings)) }
