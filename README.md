@@ -34,7 +34,7 @@ it has to be given alone.
 | reject | A link that leaves the add-on. A pipe, socket or device. A file that's setuid or setgid, or has capabilities. An enormous sparse file. A hard link to something outside. A mounted folder. |
 | review | An exhausted budget. A change during inspection, or a file that's still open for writing. Something that couldn't be examined or watched. A world-writable or sticky entry, or a setuid or setgid folder. Sparse files that are enormous together. A link that leads nowhere or loops. A symbolic or hard link that depends on a part that wasn't seen. |
 
-The costliest trees tried within the default budgets took under 8 seconds and 250 MB.
+The costliest trees tried within the default budgets took about 16 seconds and 280 MB.
 
 ## Running it well
 - **A verdict is about the upload as it was.** Nobody untrusted should be able to write to it between
@@ -44,13 +44,14 @@ The costliest trees tried within the default budgets took under 8 seconds and 25
 - An inspection takes /proc, and an inotify watch for each file and folder. Keep
   `fs.inotify.max_user_watches` above `--max-entries` for each run at a time, or large uploads will
   go to review.
-- Keep the holding folder on a local disk. The time budget is checked between system calls, so it
-  can't end one that hangs, and changes are dated by this machine's clock.
+- Keep the holding folder on a local disk, since changes are dated by this machine's clock.
+- If a member chose the upload's name, put `./` or its folder before it, so it can't be an option.
 
 ## What's proved, and what's tested
 The inspector reads the upload into a tree in memory, and judges that. It's **proved** that:
 - The tree never has more entries or levels than the budgets allow.
-- The verdict is accept exactly when nothing was found, and no other verdict has exit code 0.
+- The verdict is accept exactly when nothing was found. Given more than one argument, the program
+  only exits with 0 after an inspection that found nothing.
 - If nothing was found, every folder in the tree is marked as fully listed, and no check of the time
   budget failed.
 - A check of the time fails exactly when the deadline has come. One has to pass between any two
@@ -59,10 +60,12 @@ The inspector reads the upload into a tree in memory, and judges that. It's **pr
   size, count of links and change time, no change time after the start, and no writer.
 - If nothing was found, watching was set up before the walk, and a read of the watches after the
   second look gave no change.
-- A folder is only used if, once open, it has the device and inode that it had when it was examined.
+- Opening a folder fails unless it then has the device and inode that it had when it was examined.
+- The upload's path is checked to still lead to the same folder before each watch is set and, if
+  nothing was found, after the second look.
 - If nothing was found, the tree has no special file, no setuid, setgid, sticky or world-writable
   file or folder, no file with capabilities or more holes than the limit, and no file with more hard
-  links than it has names in the tree.
+  links than it has names in the tree. Holes are taken to be a file's size less its space on disk.
 - If nothing was found, every link ends at an entry of the installed add-on, and never leaves it on
   the way. That's by a model of Linux's lookup, in src/lookup.stet.
 - A report has one line for the verdict and one for each reason found, all in printable ASCII,
@@ -76,13 +79,19 @@ These are **only tested**:
 - That relative links resolve as they really do in Linux, on 200 random tangles. Absolute ones have
   examples.
 - That every file and folder gets a watch, that the second look reads the right entry, that changes
-  are noticed, and that a swapped link never leads outside. Changes and swaps are tried before each
-  call to a simulated disk. On a real one, swaps are raced, and a mapped file is written and closed
-  in the middle of the walk.
-- That the deadline is the one that was asked for, and that resolving links stops at it.
+  are noticed, and that a swapped link never leads to a listing outside. Changes and swaps are tried
+  before each call to a simulated disk. On a real one, swaps are raced, and a mapped file is written
+  and closed in the middle of the walk.
+- That the deadline is the one that was asked for, that resolving links stops at it, and that a run
+  that's stuck in one call ends a second after it.
 - Mounts, bind mounts, denied permissions and writers that Linux won't tell about, on the simulated
   disk alone.
 - That each example is the smallest, and names at most three other links.
 
-Two changes **can be missed**, at the two ends of a run. NOTES.md has both: a write through a memory
-mapping that's closed before its watch is set, and a late hard link to a symbolic link.
+These **can be missed**, and NOTES.md has each as an open question:
+- At the start of a run, a write through a memory mapping that's closed before its watch is set.
+- At the end, after an entry's second look, a write through a new mapping that stays open, or a hard
+  link to a symbolic link.
+- Holes in a file that has as much space reserved past its end, a mounted file, and an ACL.
+
+A swap of the upload's own folder, or of one above it, can also send **one watch** outside.
