@@ -1,0 +1,98 @@
+// Inspects uploads that have ACLs, on a fake disk.
+import io
+import system { Disks, FakeDisk, OpenFile }
+import unix { FakeWatch }
+import ./budgets { Budgets }
+import ./handles
+import ./inspection { Inspection, Policy }
+import ./report
+import ./samples
+
+with Fs, Disk, FileInfo, FileControl, Disks = FakeDisk.new(), Watch = FakeWatch.new()
+
+// The fake disk keeps no ACLs, so this one keeps them as user attributes.
+type DiskWithAcls {}
+
+DiskWithAcls is FileInfo {
+  forward stat, stat_of, id_of, open_parent, read_folder, read_names, read_link_in, disk_space
+  forward check_access, has_writer_in, real_path_of
+  forward take_cause, forget_causes, are_new_files_private
+
+  fn get_attribute(self, file: OpenFile, name: Str) -> FileInfo.get_attribute {
+    FileInfo.get_attribute(file, "user.{name}")
+  }
+
+  fn read_attributes(self, file: OpenFile) -> FileInfo.read_attributes {
+    match FileInfo.read_attributes(file) {
+      :ok(names) => :ok(names.map(name => copy name["user.".size..]))
+      :failed(cause) => :failed(cause)
+    }
+  }
+}
+
+fn set_attribute(path: Path, name: Str, value: [u8]) {
+  answer = if handles.metadata_at(path).kind is :folder {
+    FileControl.set_attribute(io.Folder.open_to_edit(path).handle, "user.{name}", value)
+  } else {
+    FileControl.set_attribute(io.open_to_write(path).handle, "user.{name}", value)
+  }
+
+  expect answer is :done
+}
+
+// An ACL as Linux keeps it, from setfacl's form.
+fn encode(acl: Str) -> List<u8> {
+  var bytes = List<u8>()
+  bytes.put_le32(2)
+  for rule in acl.split(',') {
+    [class, id, rights] = rule.split(':').list() else panic("a rule has three parts")
+    tag: u16 = match class {
+      "u" => if id.is_empty() { 0x01 } else { 0x02 }
+      "g" => if id.is_empty() { 0x04 } else { 0x08 }
+      "m" => 0x10
+      "o" => 0x20
+      else => panic("there are four classes")
+    }
+
+    bytes.put_le16(tag)
+    bytes.put_le16(u16(rights.bytes.sum(c => match c {
+      'r' => 4
+      'w' => 2
+      'x' => 1
+      else => 0
+    })))
+
+    bytes.put_le32(u32(id.to_int() else 0xffff_ffff))
+  }
+
+  bytes
+}
+
+// Unlike Linux, this leaves the mode as it was.
+fn set_acl(path: Path, acl: Str) { set_attribute(path, "system.posix_acl_access", encode(acl)) }
+
+fn set_default_acl(path: Path, acl: Str) {
+  set_attribute(path, "system.posix_acl_default", encode(acl))
+}
+
+fn reported() -> List<Text> {
+  budgets = Budgets { depth: 9, entries: 99, time: 1m }
+  policy = Policy { install: samples.install_folder(), budgets, max_holes: 0 }
+  with FileInfo = DiskWithAcls {} {
+    Inspection { tree, findings } = inspection.inspect("up", policy)
+    report.render(tree, findings).lines().map(line => copy line.trim())
+  }
+}
+
+test "an ACL that lets another user write goes to review, unless its mask forbids that" {
+  Fs.write_file("up/run.sh", "")
+  set_acl("up/run.sh", "u::rwx,u:33:rwx,g::r-x,m::r-x,o::r-x")
+  expect reported() == ["accept"]
+
+  set_acl("up/run.sh", "u::rwx,u:33:rwx,g::r-x,m::rwx,o::r-x")
+  expect reported() == ["review", `review: ACL lets others write: "run.sh"`]
+
+  io.make_folders("up/cache")
+  set_default_acl("up/cache", "u::rwx,g::rwx,o::rwx")
+  expect reported() == ["review", `review: ACL lets others write: "cache", and 1 more`]
+}
