@@ -75,13 +75,15 @@ fn set_default_acl(path: Path, acl: Str) {
   set_attribute(path, "system.posix_acl_default", encode(acl))
 }
 
-fn reported() -> List<Text> {
+fn inspect() -> Inspection {
   budgets = Budgets { depth: 9, entries: 99, time: 1m }
   policy = Policy { install: samples.install_folder(), budgets, max_holes: 0 }
-  with FileInfo = DiskWithAcls {} {
-    Inspection { tree, findings } = inspection.inspect("up", policy)
-    report.render(tree, findings).lines().map(line => copy line.trim())
-  }
+  with FileInfo = DiskWithAcls {} { inspection.inspect("up", policy) }
+}
+
+fn reported() -> List<Text> {
+  Inspection { tree, findings } = inspect()
+  report.render(tree, findings).lines().map(line => copy line.trim())
 }
 
 test "an ACL that lets another user write goes to review, unless its mask forbids that" {
@@ -95,4 +97,68 @@ test "an ACL that lets another user write goes to review, unless its mask forbid
   io.make_folders("up/cache")
   set_default_acl("up/cache", "u::rwx,g::rwx,o::rwx")
   expect reported() == ["review", `review: ACL lets others write: "cache", and 1 more`]
+}
+
+data Rights { reads: Bool, writes: Bool, runs: Bool }
+data Grant { is_to_group: Bool, id: u16, rights: Rights }
+data DrawnAcl { owner: Rights, group: Rights, other: Rights, grants: List<Grant>, mask: Rights? }
+
+fn Rights.text(self) -> Text {
+  [(@reads, "r"), (@writes, "w"), (@runs, "x")]
+    .map(((has, letter)) => if has { letter } else { "-" })
+    .join("")
+}
+
+// Linux insists on a mask wherever someone is named.
+fn DrawnAcl.named(self) -> List<Grant> {
+  if @mask is none { [] } else { @grants }
+}
+
+fn DrawnAcl.text(self) -> Text {
+  var users = "u::{@owner.text()}", groups = "g::{@group.text()}"
+  for Grant { is_to_group, id, rights } in @named() {
+    if is_to_group {
+      groups.add(",g:{id}:{rights.text()}")
+    } else {
+      users.add(",u:{id}:{rights.text()}")
+    }
+  }
+
+  mask = if @mask is some(rights) { ",m::{rights.text()}" } else { "" }
+  "{users},{groups}{mask},o::{@other.text()}"
+}
+
+fn DrawnAcl.has_named_writer(self) -> Bool {
+  @mask?.writes == true and @named().any(grant => grant.rights.writes)
+}
+
+table Spot    | path: Str | is_default: Bool {
+  top         | "."       | false
+  top_default | "."       | true
+  sub         | "a"       | false
+  sub_default | "a"       | true
+  end         | "a/empty" | false
+  end_default | "a/empty" | true
+  deep_file   | "a/file"  | false
+  file        | "file"    | false
+}
+
+test "whatever ACLs an upload has, the entries that others can write to are found, once each" (
+  drawn: List<(Spot, DrawnAcl)>,
+) {
+  for path in ["up/a/file", "up/file"] { Fs.write_file(path, "") }
+  io.make_folders("up/a/empty")
+
+  var open_paths = Set<Text>()
+  for spot, acl in Map.of_pairs(drawn) {
+    path = system.any_path("up/{spot.path}")
+    if spot.is_default { set_default_acl(path, acl.text()) } else { set_acl(path, acl.text()) }
+    if acl.has_named_writer() or (spot.is_default and acl.other.writes) {
+      open_paths.add(spot.path)
+    }
+  }
+
+  Inspection { tree, findings } = inspect()
+  expect findings.map(finding => tree.path(finding.at).utf8_lossy()) == open_paths.keys().sorted()
+  expect findings.all(finding => finding.reason.title == "ACL lets others write")
 }
