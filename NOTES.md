@@ -21,9 +21,8 @@
 - **Should holes be measured exactly?** Here they're a file's size less its space on the disk. So
   600 MB of holes is accepted if another 600 MB is reserved past the file's end, by `fallocate -n`.
   Asking Linux where the holes are would take that helper too.
-- **Are ACLs privileged modes, and is a mounted file like a hard link to something outside?** Here
-  neither is judged. An ACL that lets another user write is accepted, and only folders are checked
-  for mounts. Either could be sent to review instead.
+- **Is a mounted file like a hard link to something outside?** Here it isn't judged, and only
+  folders are checked for mounts. It could be sent to review instead.
 - **Is an absolute link into the install folder an escape?** The spec judges links "by where the
   add-on will be installed", and also says that leaving counts "even if it comes back in". Here a
   target that goes straight down from `/` to the install folder, and then stays in it, is inside.
@@ -46,6 +45,7 @@
 6. However hostile the tree, the inspector stays within its budgets, and changes nothing.
 7. Each reason comes with one small example, and no file name can forge a line of the report.
 8. Whatever an upload is named, it only gets exit code 0 by being inspected and accepted.
+9. An upload with an ACL that lets others write, as README.md defines it, is never accepted.
 
 ## Other rules
 - An upload may use all of its depth and entry budgets. Only needing more exhausts them. Its own
@@ -66,7 +66,9 @@
 - That an upload couldn't be watched is only reported if there's no other reason.
 - An upload with a path of over 4,095 bytes can't be watched, and so goes to review.
 - What a disk compresses away counts as holes.
-- Owners, and extended attributes other than capabilities, aren't judged.
+- Owners, and extended attributes other than capabilities and POSIX ACLs, aren't judged.
+- An entry counts once for its ACLs that let others write, and once for those that can't be read or
+  understood, which are `couldn't be examined`. A disk that keeps no ACLs is no objection.
 - A reason's example is its shallowest, and then the one with the shortest name and target. It shows
   up to three links on the way, 40 bytes from each end of a long path, and `\xNN` for any byte that
   isn't printable ASCII.

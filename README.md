@@ -32,13 +32,20 @@ it has to be given alone.
 | Verdict | Reasons |
 |-|-|
 | reject | A link that leaves the add-on. A pipe, socket or device. A file that's setuid or setgid, or has capabilities. An enormous sparse file. A hard link to something outside. A mounted folder. |
-| review | An exhausted budget. A change during inspection, or a file that's still open for writing. Something that couldn't be examined or watched. A world-writable or sticky entry, or a setuid or setgid folder. Sparse files that are enormous together. A link that leads nowhere or loops. A symbolic or hard link that depends on a part that wasn't seen. |
+| review | An exhausted budget. A change during inspection, or a file that's still open for writing. Something that couldn't be examined or watched. A world-writable or sticky entry, or a setuid or setgid folder. An ACL that lets others write. Sparse files that are enormous together. A link that leads nowhere or loops. A symbolic or hard link that depends on a part that wasn't seen. |
+
+An ACL **lets others write** if it gives write to any named user or named group, and its mask allows
+write. A folder's default ACL also does if it gives write to everyone else (`other`). That goes for
+every file and folder, including the upload's own. No other ACL is a reason, so moderators may be
+given one to read.
 
 The costliest trees tried within the default budgets took about 16 seconds and 280 MB.
 
 ## Running it well
 - **A verdict is about the upload as it was.** Nobody untrusted should be able to write to it between
   unpacking and installation.
+- **Uploads inherit a default ACL from the holding folder.** If that lets others write, every upload
+  goes to review.
 - Run it as the user who owns the upload. Linux tells only that user and root whether a file is still
   open for writing, and where it won't tell, the upload goes to review.
 - An inspection takes /proc, and an inotify watch for each file and folder. Keep
@@ -92,6 +99,6 @@ These **can be missed**, and NOTES.md has each as an open question:
 - At the start of a run, a write through a memory mapping that's closed before its watch is set.
 - At the end, after an entry's second look, a write through a new mapping that stays open, or a hard
   link to a symbolic link.
-- Holes in a file that has as much space reserved past its end, a mounted file, and an ACL.
+- Holes in a file that has as much space reserved past its end, and a mounted file.
 
 A swap of the upload's own folder, or of one above it, can also send **one watch** outside.

@@ -1,4 +1,5 @@
 // Inspects uploads that have ACLs, on a fake disk.
+import file_details
 import io
 import system { Disks, FakeDisk, OpenFile }
 import unix { FakeWatch }
@@ -97,6 +98,73 @@ test "an ACL that lets another user write goes to review, unless its mask forbid
   io.make_folders("up/cache")
   set_default_acl("up/cache", "u::rwx,g::rwx,o::rwx")
   expect reported() == ["review", `review: ACL lets others write: "cache", and 1 more`]
+}
+
+const open_acl = "u::rwx,g::r-x,g:50:rwx,m::rwx,o::r-x"
+
+test "an open ACL hides no other reason, and is listed after an unusual mode" {
+  Fs.write_file("up/f", "")
+  file_details.chmod("up/f", 0o666)
+  set_acl("up/f", open_acl)
+  set_attribute("up/f", "security.capability", "")
+  expect reported() == [
+    "reject",
+    `reject: file with capabilities: "f"`,
+    `review: unusual mode: "f" (mode 0666)`,
+    `review: ACL lets others write: "f"`,
+  ]
+}
+
+test "a disk that keeps no ACLs is no objection" {
+  Fs.write_file("up/a/f", "")
+  for _ in 0..5 { FileInfo.get_attribute.answer_next(:failed(:unsupported)) }
+  expect reported() == ["accept"]
+}
+
+test "an entry whose ACLs can't be read counts once, and the rest is still judged" {
+  Fs.write_file("up/a/f", "")
+  set_attribute("up/a/f", "security.capability", "")
+  for _ in 0..5 { FileInfo.get_attribute.answer_next(:failed(:denied)) }
+  expect reported() == [
+    "reject",
+    `reject: file with capabilities: "a/f"`,
+    `review: couldn't be examined: "." (access is denied), and 2 more`,
+  ]
+}
+
+test "one of a folder's ACLs is judged even if the other isn't understood" {
+  io.make_folders("up")
+  kind = each(Kind.all)
+  for other in Kind.all { set_attribute("up", other.attribute, encode(open_acl)) }
+  set_attribute("up", kind.attribute, "junk")
+  expect reported() == [
+    "review",
+    `review: couldn't be examined: "." (its ACL isn't understood)`,
+    `review: ACL lets others write: "."`,
+  ]
+}
+
+test "an ACL that Linux wouldn't write isn't understood" {
+  plain = encode("u::rw-,g::r--,o::r--")
+  expect judge(:access, plain) is :harmless
+
+  for size in 0..plain.size { expect judge(:access, plain[..size]) is :malformed }
+  for extra in 1..rule_size { expect judge(:access, plain + plain[..extra]) is :malformed }
+  for text in [
+    "u::rw-,u:33:rw-,g::r--,o::r--",
+    "u::rw-,g::r--,g:50:rw-,o::r--",
+    "u::rw-,g::r--,m::r--,m::rw-,o::r--",
+    "u::rw-,g::r--,o::r--,o::rw-",
+  ] {
+    expect judge(:access, encode(text)) is :malformed
+  }
+
+  // Another version, an unknown tag, and an unknown right.
+  for (at, byte) in [(0, 3), (20, 0x40), (22, 0x0c)] {
+    var acl = encode("u::rw-,g::r--,m::r--,o::r--")
+    acl[at] = u8(byte)
+    expect judge(:access, acl) is :malformed
+  }
 }
 
 data Rights { reads: Bool, writes: Bool, runs: Bool }

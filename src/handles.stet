@@ -7,6 +7,7 @@ import io { Folder }
 import system
 import tasks
 import unix { Change, Metadata, Watcher }
+import ./acls
 import ./trees { Entry }
 
 spec fn is_same(opened: Metadata, examined: Metadata) -> Bool {
@@ -109,15 +110,29 @@ pub fn read_details(folder: Folder, edit entry: Entry) {
   if entry.metadata.kind is :link {
     entry.target = file_details.link_target_in(folder, name)
   } else if entry.metadata.kind is :file {
-    entry.has_capabilities = has_capabilities(folder, name, entry.metadata)
+    file = folder.open(name)
+    if not file_details.metadata_of(file).is_same_file(entry.metadata) { fail file.error(:changed) }
+    entry.acls = [read_acl(file.handle, :access)]
+    entry.has_capabilities = has_capabilities(file)
   }
 }
 
 // Capabilities give a program privileges as a setuid bit does, but are kept in an attribute.
-fn has_capabilities(folder: Folder, name: Str, seen: Metadata) -> Bool {
-  file = folder.open(name)
-  if not file_details.metadata_of(file).is_same_file(seen) { fail file.error(:changed) }
+fn has_capabilities(file: io.File) -> Bool {
   file_details.attributes(file).any(attribute => attribute == "security.capability".bytes)
+}
+
+pub fn acls_of(folder: Folder) -> List<acls.Judgment> {
+  [read_acl(folder.handle, :access), read_acl(folder.handle, :default)]
+}
+
+// An ACL can take 64 KB, so only its judgment is kept.
+fn read_acl(opened: system.OpenFile, kind: acls.Kind) -> acls.Judgment {
+  match FileInfo.get_attribute(opened, kind.attribute) {
+    :ok(acl) => acls.judge(kind, acl)
+    :failed(:missing | :unsupported) => :harmless
+    :failed(cause) => :unreadable(cause)
+  }
 }
 
 // Whether a file is open for writing. Linux only tells its owner and root, and only on a local

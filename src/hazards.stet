@@ -1,6 +1,7 @@
 // Finds what's wrong with an upload from its entries' metadata alone.
 import system { FileKind }
 import unix { Metadata }
+import ./acls
 import ./trees { Entry, Id, Node, Tree, top }
 import ./verdicts { Finding }
 
@@ -67,6 +68,10 @@ fn find_in_entry(entry: Entry, at: Id, max_holes: Int) -> List<Finding> {
   }
 
   if entry.has_capabilities { findings.push(Finding { reason: :capabilities, at }) }
+  if entry.acls.has(:lets_others_write) { findings.push(Finding { reason: :open_acl, at }) }
+  if entry.acls.filter_map(judgment => doubt_about(judgment)).first() is some(detail) {
+    findings.push(Finding { reason: :unreadable, at, detail })
+  }
 
   missing = holes(entry.metadata)
   if missing > max_holes {
@@ -74,6 +79,14 @@ fn find_in_entry(entry: Entry, at: Id, max_holes: Int) -> List<Finding> {
   }
 
   findings
+}
+
+fn doubt_about(acl: acls.Judgment) -> Text? {
+  match acl {
+    :harmless | :lets_others_write => none
+    :malformed => "its ACL isn't understood"
+    :unreadable(cause) => "{cause}"
+  }
 }
 
 fn describe_mode(mode: Int) -> Text { "mode {mode.to_radix(8, 4)}" }

@@ -1,6 +1,7 @@
 // What was seen of an upload, held in memory so that judging it never touches the disk.
 import system { FileKind }
 import unix { Metadata }
+import ./acls
 
 // An entry's position in its tree.
 pub type Id = Size
@@ -14,6 +15,7 @@ pub data Entry {
   metadata: Metadata,
   target: List<u8> = [],  // of a symbolic link, unless it couldn't be read
   has_capabilities: Bool = false,
+  acls: List<acls.Judgment> = [],  // a file's one or a folder's two, once it has been opened
 }
 
 // An entry, and its place in the tree.
@@ -39,6 +41,10 @@ pub fn Tree.add(edit self, parent: Id, take entry: Entry) -> Id {
 }
 
 pub fn Tree.mark_listed(edit self, folder: Id) { @nodes[folder].is_listed = true }
+
+pub fn Tree.set_acls(edit self, folder: Id, take judgments: List<acls.Judgment>) {
+  @nodes[folder].entry.acls = judgments
+}
 
 pub fn Tree.kind(self, id: Id) -> FileKind { @nodes[id].entry.metadata.kind }
 

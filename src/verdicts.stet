@@ -25,6 +25,7 @@ pub table Reason      | rejects: Bool | title: Str {
   unwatched           | false         | "couldn't be watched for changes"
   unreadable          | false         | "couldn't be examined"
   unusual_mode        | false         | "unusual mode"
+  open_acl            | false         | "ACL lets others write"
   sparse_total        | false         | "sparse files that are enormous together"
   unmatched_hard_link | false         | "hard link whose other names weren't seen"
   broken_link         | false         | "link to nothing"

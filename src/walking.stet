@@ -73,7 +73,7 @@ pub fn walk(
     names_left: budgets.entries,
   }
 
-  state.enter(upload, top, edit findings)
+  state.enter(upload, top, edit tree, edit findings)
 
   while state.visits.size > 0 {
     invariant state.budgets == budgets and state.keeps_to_budgets(tree)
@@ -110,13 +110,25 @@ fn Walk.advance(edit self, edit tree: Tree, edit findings: List<Finding>) {
 
   id = tree.add(visit.id, entry)
   if entry.metadata.kind is :folder {
-    @enter(handles.open_folder(visit.folder, entry), id, edit findings) catch io.Error(e) {
+    @enter(
+      handles.open_folder(visit.folder, entry),
+      id,
+      edit tree,
+      edit findings,
+    ) catch io.Error(e) {
       findings.push(failure_at(id, e.reason))
     }
   }
 }
 
-fn Walk.enter(edit self, take folder: Folder, id: Id, edit findings: List<Finding>) {
+fn Walk.enter(
+  edit self,
+  take folder: Folder,
+  id: Id,
+  edit tree: Tree,
+  edit findings: List<Finding>,
+) {
+  tree.set_acls(id, handles.acls_of(folder))
   if handles.mount_of(folder) != @mount {
     findings.push(Finding { reason: :mount_point, at: id })
     return
