@@ -73,6 +73,9 @@ The inspector reads the upload into a tree in memory, and judges that. It's **pr
 - If nothing was found, the tree has no special file, no setuid, setgid, sticky or world-writable
   file or folder, no file with capabilities or more holes than the limit, and no file with more hard
   links than it has names in the tree. Holes are taken to be a file's size less its space on disk.
+- If nothing was found, every file in the tree has a judgment of its ACL, and every folder of both of
+  its own, and all are harmless. An ACL is only judged harmless if Linux says that there's none, or
+  its bytes don't let others write.
 - If nothing was found, every link ends at an entry of the installed add-on, and never leaves it on
   the way. That's by a model of Linux's lookup, in src/lookup.stet.
 - A report has one line for the verdict and one for each reason found, all in printable ASCII,
@@ -83,6 +86,8 @@ The inspector reads the upload into a tree in memory, and judges that. It's **pr
 These are **only tested**:
 - That the tree and its listings match the disk, that harmless uploads are accepted, and which reason
   is given.
+- That an entry gets the judgments of its own ACLs, on random ACLs on the simulated disk and on
+  examples on a real one. ACLs that can't be read or understood are only tried on the simulated disk.
 - That relative links resolve as they really do in Linux, on 200 random tangles. Absolute ones have
   examples.
 - That every file and folder gets a watch, that the second look reads the right entry, that changes

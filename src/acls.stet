@@ -28,7 +28,19 @@ const rule_size = 8  // a tag and rights of 16 bits each, and then the id of who
 const all_rights = 0o7
 const write_right = 0o2
 
+// Whether a rule with that tag has the write bit, going by the bytes alone.
+spec fn gives_write(acl: [u8], tag: Int) -> Bool {
+  any at in 0..acl.size / 8 { acl[4 + 8 * at] == tag and (acl[6 + 8 * at] & 2) != 0 }
+}
+
+pub spec fn is_open(kind: Kind, acl: [u8]) -> Bool {
+  ((gives_write(acl, 0x02) or gives_write(acl, 0x08)) and gives_write(acl, 0x10))
+    or (kind is :default and gives_write(acl, 0x20))
+}
+
 pub fn judge(kind: Kind, acl: [u8]) -> Judgment {
+  claim if result is :harmless { not is_open(kind, acl) }
+
   rules = decode(acl) else return :malformed
   if not is_well_formed(rules) { return :malformed }
 
@@ -44,10 +56,17 @@ pub fn judge(kind: Kind, acl: [u8]) -> Judgment {
 }
 
 fn decode(acl: [u8]) -> List<Rule>? {
+  claim if result is some(rules) {
+    every tag: Tag {
+      if gives_write(acl, tag.code) { rules.has(Rule { tag, allows_write: true }) }
+    }
+  }
+
   if acl.le32(0) != version or (acl.size - header_size) % rule_size != 0 { return none }
 
   var rules = List<Rule>()
-  for at in header_size..acl.size by rule_size {
+  for number in 0..acl.size / rule_size {
+    at = header_size + number * rule_size
     (code, rights) = (try acl.le16(at), try acl.le16(at + 2))
     tag = try Tag.all.first_where(known => known.code == code)
     if rights > all_rights { return none }

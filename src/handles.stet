@@ -106,6 +106,10 @@ pub fn read_details(folder: Folder, edit entry: Entry) {
       and (entry.has_capabilities or not names.has("security.capability".bytes))
   }
 
+  claim if succeeds and entry.metadata.kind is :file {
+    last read_acl(_, :access) returned judgment and entry.acls == [judgment]
+  }
+
   name = system.decode_file_name(entry.name)
   if entry.metadata.kind is :link {
     entry.target = file_details.link_target_in(folder, name)
@@ -123,11 +127,22 @@ fn has_capabilities(file: io.File) -> Bool {
 }
 
 pub fn acls_of(folder: Folder) -> List<acls.Judgment> {
+  claim every kind: acls.Kind {
+    any read_acl(_, asked) returned judgment { asked == kind and result.has(judgment) }
+  }
+
   [read_acl(folder.handle, :access), read_acl(folder.handle, :default)]
 }
 
 // An ACL can take 64 KB, so only its judgment is kept.
 fn read_acl(opened: system.OpenFile, kind: acls.Kind) -> acls.Judgment {
+  claim if result is :harmless {
+    last FileInfo.get_attribute(_, kind.attribute) returned answer and match answer {
+      :ok(acl) => not acls.is_open(kind, acl)
+      :failed(cause) => cause is :missing | :unsupported
+    }
+  }
+
   match FileInfo.get_attribute(opened, kind.attribute) {
     :ok(acl) => acls.judge(kind, acl)
     :failed(:missing | :unsupported) => :harmless

@@ -20,6 +20,7 @@ pub fn inspect(path: Path, policy: Policy) -> Inspection {
   claim if succeeds { walking.is_within(result.tree, policy.budgets) }
   claim if succeeds and result.findings.is_empty() {
     walking.is_fully_listed(result.tree)
+      and walking.has_every_acl(result.tree)
       and hazards.has_no_hazard(result.tree, policy.max_holes)
       and lookup.every_link_stays_inside(result.tree, policy.install)
   }

@@ -29,6 +29,16 @@ pub spec fn is_fully_listed(tree: Tree) -> Bool {
   }
 }
 
+pub spec fn has_every_acl(tree: Tree) -> Bool {
+  every node in tree.nodes {
+    match node.entry.metadata.kind {
+      :file => node.entry.acls.size == 1
+      :folder => node.entry.acls.size == 2
+      else => true
+    }
+  }
+}
+
 spec fn Walk.keeps_to_budgets(self, tree: Tree) -> Bool {
   waiting = @visits.sum(visit => visit.names.size)
   is_within(tree, @budgets)
@@ -40,9 +50,9 @@ spec fn Walk.keeps_to_budgets(self, tree: Tree) -> Bool {
     }
 }
 
-// Each folder has been listed, or is open and will have been when its visit ends.
+// All ACLs so far were read. Each folder has been listed, or will have been when its visit ends.
 spec fn Walk.leaves_nothing_out(self, tree: Tree) -> Bool {
-  @visits.all(visit => visit.is_whole) and every id, node in tree.nodes {
+  has_every_acl(tree) and @visits.all(visit => visit.is_whole) and every id, node in tree.nodes {
     node.is_listed
       or node.entry.metadata.kind is not :folder
       or (node.depth < @visits.size and @visits[node.depth].id == id)
@@ -58,10 +68,10 @@ pub fn walk(
   edit tree: Tree,
   edit findings: List<Finding>,
 ) {
-  require tree.nodes.size == 1 and tree.nodes[top].depth == 0
+  require tree.nodes.size == 1 and tree.nodes[top].depth == 0 and tree.kind(top) is :folder
   claim is_within(tree, budgets)
   claim if succeeds { Deadline.check never failed }
-  claim if succeeds and findings.is_empty() { is_fully_listed(tree) }
+  claim if succeeds and findings.is_empty() { is_fully_listed(tree) and has_every_acl(tree) }
   claim before Walk.advance {
     after Walk.advance returned _ { had_time(deadline) }
   }
