@@ -59,20 +59,29 @@ with open("up/folder/sub/7", "r+b") as file, mmap.mmap(file.fileno(), 0):
     expect(inspect("up"), "review", 'review: still open for writing: "folder/sub/7"')
 
 
-def inspect_and_write_mid_walk(upload, mapping):
-    """Writes to a page that's already dirty, and unmaps it, while the walk is at its first file.
+def inspect_and_change_at(upload, name, change):
+    """Calls `change` while the walk is at the file `name`.
 
     A lease on that file holds the walk there, and Linux sends SIGIO when it arrives.
     """
-    mapping[:1] = b"a"
-    with open(f"{upload}/first") as first, concurrent.futures.ThreadPoolExecutor() as pool:
-        fcntl.fcntl(first, fcntl.F_SETLEASE, fcntl.F_WRLCK)
+    with open(f"{upload}/{name}") as held, concurrent.futures.ThreadPoolExecutor() as pool:
+        fcntl.fcntl(held, fcntl.F_SETLEASE, fcntl.F_WRLCK)
         report = pool.submit(inspect, upload)
         assert signal.sigtimedwait([signal.SIGIO], 60)
+        change()
+        fcntl.fcntl(held, fcntl.F_SETLEASE, fcntl.F_UNLCK)
+        return report.result()
+
+
+def inspect_and_write_mid_walk(upload, mapping):
+    """Writes to a page that's already dirty, and unmaps it, while the walk is at its first file."""
+
+    def write_and_unmap():
         mapping[:1] = b"b"
         mapping.close()
-        fcntl.fcntl(first, fcntl.F_SETLEASE, fcntl.F_UNLCK)
-        return report.result()
+
+    mapping[:1] = b"a"
+    return inspect_and_change_at(upload, "first", write_and_unmap)
 
 
 def map_file(path):
@@ -99,6 +108,42 @@ expect(
     'review: changed during inspection: "later/file"',
 )
 expect(inspect("mapped"), "accept")
+
+
+def make_upload(upload):
+    for name in ["a/one", "m", "z/two"]:
+        write(f"{upload}/{name}")
+
+
+def inspect_and_link_mid_walk(upload):
+    return inspect_and_change_at(upload, "m", lambda: os.link(f"{upload}/z/two", f"{upload}/a/copy"))
+
+
+# A name that comes or goes mid-walk isn't a name outside.
+changed = 'review: changed during inspection: "a"'
+unseen = 'review: hard link whose other names weren\'t seen: "z/two" (found 1 of its 2 names)'
+make_upload("linked")
+expect(inspect_and_link_mid_walk("linked"), "review", changed, unseen)
+expect(inspect("linked"), "accept")
+expect(
+    inspect_and_change_at("linked", "m", lambda: os.remove("linked/z/two")),
+    "review",
+    'review: changed during inspection: "a/copy"',
+    unseen.replace("z/two", "a/copy"),
+)
+
+make_upload("piped")
+os.mkfifo("piped/p")
+pipe = 'reject: special file: "p" (named pipe)'
+expect(inspect_and_link_mid_walk("piped"), "reject", pipe, changed, unseen)
+
+# A true name outside is only rejected when nothing changes.
+make_upload("shared")
+os.link("shared/z/two", "beside")
+report = inspect_and_change_at("shared", "m", lambda: write("shared/a/new"))
+expect(report, "review", changed, unseen)
+outside = 'reject: hard link to something outside: "z/two" (found 1 of its 2 names)'
+expect(inspect("shared"), "reject", outside)
 
 
 def inspect_and_swap_in_maze():
