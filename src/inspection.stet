@@ -34,6 +34,11 @@ pub fn inspect(path: Path, policy: Policy) -> Inspection {
       }
   }
 
+  // Names that were counted while the upload changed are no evidence of one outside.
+  claim if succeeds and result.findings.any(finding => finding.reason is :changed) {
+    result.findings.all(finding => finding.reason is not :outside_hard_link)
+  }
+
   // Stamps are compared with a time from before the upload was first looked at.
   claim before Clock.now { Upload.open never called }
   claim before changes.recheck(_, _, since, _) {

@@ -1,0 +1,100 @@
+// Changes a file's names in the middle of an inspection, and checks what the upload is charged
+// with.
+import file_details
+import io
+import system { At, Disks, FakeDisk }
+import tasks
+import unix { FakeWatch }
+import ./budgets { Budgets }
+import ./inspection { Policy }
+import ./samples
+import ./verdicts { Reason }
+
+with Fs, Disk, FileInfo, FileControl, Disks = FakeDisk.new(), Watch = FakeWatch.new()
+
+// Its hard links are all inside.
+fn make_upload() {
+  for path in ["up/0", "up/a/one", "up/m", "up/z/two"] { Fs.write_file(path, "") }
+  file_details.make_hard_link("up/a/one", "up/z/one")
+}
+
+type Meddling = link_early | link_late | remove_early | remove_late | move_early | move_late
+
+fn meddle(how: Meddling) {
+  up = io.Folder.open_to_edit("up")
+  (a, z) = (up.subfolder("a"), up.subfolder("z"))
+  match how {
+    :link_early => file_details.make_hard_link("up/z/two", "up/a/copy")
+    :link_late => file_details.make_hard_link("up/a/one", "up/z/copy")
+    :remove_early => expect FileControl.remove_in(a.handle, "one") is :done
+    :remove_late => expect FileControl.remove_in(z.handle, "one") is :done
+    :move_early => expect FileControl.rename_new_in(z.handle, "one", a.handle, "moved") is :done
+    :move_late => expect FileControl.rename_new_in(a.handle, "one", z.handle, "moved") is :done
+  }
+}
+
+port Meddler {
+  take_turn()
+}
+
+type OneChange { how: Meddling, turns_left: Int }
+
+OneChange is Meddler {
+  fn take_turn(edit self) {
+    if @turns_left == 0 {
+      meddle(@how) catch _ { panic("the names are there") }
+    }
+
+    @turns_left -= 1
+  }
+}
+
+// Gives the meddler a turn before each look at a name.
+type DiskSpy {}
+
+DiskSpy is FileInfo {
+  forward stat_of, id_of, open_parent, read_folder, read_names, read_link_in, disk_space
+  forward get_attribute, read_attributes, check_access, has_writer_in, real_path_of
+  forward take_cause, forget_causes, are_new_files_private
+
+  fn stat(self, at: At, follow: Bool) -> FileInfo.stat {
+    Meddler.take_turn()
+    FileInfo.stat(at, follow)
+  }
+}
+
+fn reasons() -> List<Reason> {
+  budgets = Budgets { depth: 9, entries: 99, time: 1m }
+  policy = Policy { install: samples.install_folder(), budgets, max_holes: 0 }
+  with FileInfo = DiskSpy {} {
+    inspection.inspect("up", policy).findings.map(finding => finding.reason)
+  }
+}
+
+const most_turns = 40
+
+test "an upload with no name outside is never rejected, however and whenever its names change" {
+  make_upload()
+  turn = each(0..=most_turns)
+  with Meddler = OneChange { how: each(Meddling.all), turns_left: turn } {
+    expect reasons().filter(reason => reason.rejects) == []
+    if turn == most_turns { expect Meddler.turns_left >= 0 }  // So no turn was left out.
+  }
+}
+
+test "a change only lessens the charge of a name outside, and never drops it" {
+  make_upload()
+  file_details.make_hard_link("up/m", "beside")
+  file_details.chmod("up/0", 0o4755)
+  with Meddler = OneChange { how: each(Meddling.all), turns_left: each(0..=most_turns) } {
+    found = reasons()
+    expect found.has(:set_id)
+    if found.has(:changed) {
+      expect found.has(:unmatched_hard_link) and not found.has(:outside_hard_link)
+    } else {
+      expect found == [:set_id, :outside_hard_link]
+    }
+
+    if Meddler.turns_left >= 0 { expect not found.has(:changed) }
+  }
+}
