@@ -29,9 +29,7 @@
   Otherwise the install folder could never affect a verdict. Every other absolute target escapes.
 - **Should an exhausted budget or a change be a review or a reject?** The spec only says "never
   accepted". Here it's a review, since a slow disk or an unpacker that's still running isn't the
-  member's fault. What was found by then can still reject the upload, even if the change is the cause:
-  a hard link made inside, in a folder that was already listed, is reported as one to something
-  outside. Making that a review would also let a live writer turn a true reject into one.
+  member's fault.
 
 ## Rules that must always hold
 1. An upload that exhausts a budget, or that couldn't be seen whole, is never accepted.
@@ -46,6 +44,7 @@
 7. Each reason comes with one small example, and no file name can forge a line of the report.
 8. Whatever an upload is named, it only gets exit code 0 by being inspected and accepted.
 9. An upload with an ACL that lets others write, as README.md defines it, is never accepted.
+10. No report says both `changed during inspection` and `hard link to something outside`.
 
 ## Other rules
 - An upload may use all of its depth and entry budgets. Only needing more exhausts them. Its own

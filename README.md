@@ -34,6 +34,11 @@ it has to be given alone.
 | reject | A link that leaves the add-on. A pipe, socket or device. A file that's setuid or setgid, or has capabilities. An enormous sparse file. A hard link to something outside. A mounted folder. |
 | review | An exhausted budget. A change during inspection, or a file that's still open for writing. Something that couldn't be examined or watched. A world-writable or sticky entry, or a setuid or setgid folder. An ACL that lets others write. Sparse files that are enormous together. A link that leads nowhere or loops. A symbolic or hard link that depends on a part that wasn't seen. |
 
+A name that comes or goes during the walk can't be told from one outside. So a report that says
+`changed during inspection` gives `hard link whose other names weren't seen`, a review, in place of
+`hard link to something outside`. Run it again once the upload is still. Every other reason to reject
+stands, change or no change.
+
 An ACL **lets others write** if it gives write to any named user or named group, and its mask allows
 write. A folder's default ACL also does if it gives write to everyone else (`other`). That goes for
 every file and folder, including the upload's own. No other ACL is a reason, so moderators may be

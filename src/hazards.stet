@@ -138,4 +138,18 @@ fn find_hard_links(tree: Tree) -> List<Finding> {
   findings
 }
 
+// A name that came or went during the walk can't be told from one outside.
+pub fn allow_for_change(findings: [Finding]) -> List<Finding> {
+  claim result.size == findings.size and every at, finding in findings {
+    result[at] == finding
+      or (finding.reason is :outside_hard_link and findings.any(other => other.reason is :changed))
+  }
+
+  has_changed = findings.any(finding => finding.reason is :changed)
+  findings.map(finding => {
+    is_doubtful = has_changed and finding.reason is :outside_hard_link
+    if is_doubtful { Finding { ..finding, reason: :unmatched_hard_link } } else { finding }
+  })
+}
+
 fn file_key(metadata: Metadata) -> (Int, Int) { (metadata.device, metadata.inode) }

@@ -99,5 +99,5 @@ pub fn inspect(path: Path, policy: Policy) -> Inspection {
     findings.push(found)
   }
 
-  Inspection { tree, findings }
+  Inspection { tree, findings: hazards.allow_for_change(findings) }
 }
