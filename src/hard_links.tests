@@ -73,12 +73,46 @@ fn reasons() -> List<Reason> {
 
 const most_turns = 40
 
+// What can end the second look before it comes to a change.
+type Obstacle = nothing | writer | unknown_writers | failure | no_time
+
+// Time runs out once the second look has asked about one file.
+type HastyClock { runs_out: Bool }
+
+HastyClock is Clock {
+  forward now, monotonic_micros
+
+  fn monotonic(self) -> MonotonicTime {
+    Clock.monotonic() + if @runs_out and FileInfo.has_writer_in.calls.size > 0 { 1h } else { 0s }
+  }
+}
+
+fn reasons_despite(obstacle: Obstacle) -> List<Reason> {
+  match obstacle {
+    :writer => FileInfo.has_writer_in.answer_next(:yes)
+    :unknown_writers => FileInfo.has_writer_in.answer_next(:unknown)
+    :failure => FileInfo.has_writer_in.answer_next(:failed(:denied))
+    :nothing | :no_time => {}
+  }
+
+  with Clock = HastyClock { runs_out: obstacle is :no_time } { reasons() }
+}
+
 test "an upload with no name outside is never rejected, however and whenever its names change" {
   make_upload()
   turn = each(0..=most_turns)
   with Meddler = OneChange { how: each(Meddling.all), turns_left: turn } {
-    expect reasons().filter(reason => reason.rejects) == []
+    expect reasons_despite(each(Obstacle.all)).filter(reason => reason.rejects) == []
     if turn == most_turns { expect Meddler.turns_left >= 0 }  // So no turn was left out.
+  }
+}
+
+test "a name outside is rejected if nothing changes, whatever ends the second look" {
+  make_upload()
+  file_details.make_hard_link("up/m", "beside")
+  with Meddler = OneChange { how: :link_early, turns_left: -1 } {
+    found = reasons_despite(each(Obstacle.all))
+    expect found.has(:outside_hard_link) and not found.has(:changed)
   }
 }
 

@@ -137,6 +137,17 @@ os.mkfifo("piped/p")
 pipe = 'reject: special file: "p" (named pipe)'
 expect(inspect_and_link_mid_walk("piped"), "reject", pipe, changed, unseen)
 
+# The second look stops at a file that's open for writing, before it comes to the change.
+make_upload("busy")
+with open("busy/0", "w"):
+    expect(
+        inspect_and_link_mid_walk("busy"),
+        "review",
+        'review: changed during inspection: "z/two"',
+        'review: still open for writing: "0"',
+        unseen,
+    )
+
 # A true name outside is only rejected when nothing changes.
 make_upload("shared")
 os.link("shared/z/two", "beside")
@@ -144,6 +155,8 @@ report = inspect_and_change_at("shared", "m", lambda: write("shared/a/new"))
 expect(report, "review", changed, unseen)
 outside = 'reject: hard link to something outside: "z/two" (found 1 of its 2 names)'
 expect(inspect("shared"), "reject", outside)
+with open("shared/m", "a"):
+    expect(inspect("shared"), "reject", outside, 'review: still open for writing: "m"')
 
 
 def inspect_and_swap_in_maze():
