@@ -1,6 +1,11 @@
 # Notes
 
 ## Open questions
+- **Should a hard link be rejected if nothing could tell whether the upload changed?** Here it is,
+  since the report doesn't say `changed during inspection`. That takes watches that couldn't be set
+  or read, and a second look that ends early, as at a file that's open for writing. A name that was
+  made inside mid-walk is then still taken for one outside. A review there would also go for a true
+  outside link in an unchanging upload, which has to be rejected.
 - **Does "during inspection" include the time that it takes to set the watches?** Here inspection
   begins once they're all set. An earlier change is still noticed by its stamp, but a write through
   a memory mapping may leave none, and is missed if the file is closed before its folder is watched.
@@ -61,6 +66,8 @@
 - Inspection begins with the walk. Before it, every folder and file gets a watch, and there's a wait
   of 20 ms for the disk's clock to tick (2 s if it keeps whole seconds). Both count toward the time
   budget.
+- The second look ends at its first objection, which may come before a change. So if a hard link's
+  other names are missing, a change that the watches saw during the walk is reported as well.
 - An entry whose change time is in the future counts as changed. Its modification time may be.
 - That an upload couldn't be watched is only reported if there's no other reason.
 - An upload with a path of over 4,095 bytes can't be watched, and so goes to review.

@@ -83,6 +83,8 @@ The inspector reads the upload into a tree in memory, and judges that. It's **pr
   its bytes don't let others write.
 - If nothing was found, every link ends at an entry of the installed add-on, and never leaves it on
   the way. That's by a model of Linux's lookup, in src/lookup.stet.
+- No inspection finds both a change and a hard link to something outside. The step that sees to that
+  drops no finding, alters no other kind, and alters none unless there was a change.
 - A report has one line for the verdict and one for each reason found, all in printable ASCII,
   whatever names and targets hold. That assumes that the inspector's own words in brackets are
   printable. A path or a target is shown in at most 327 bytes.
@@ -99,6 +101,8 @@ These are **only tested**:
   are noticed, and that a swapped link never leads to a listing outside. Changes and swaps are tried
   before each call to a simulated disk. On a real one, swaps are raced, and a mapped file is written
   and closed in the middle of the walk.
+- That a name which is made, moved or removed inside never gets a watched upload rejected. That's
+  tried before each look at a name on the simulated disk, and mid-walk on a real one.
 - That the deadline is the one that was asked for, that resolving links stops at it, and that a run
   that's stuck in one call ends a second after it.
 - Mounts, bind mounts, denied permissions and writers that Linux won't tell about, on the simulated

@@ -55,7 +55,9 @@ pub fn inspect(path: Path, policy: Policy) -> Inspection {
   // The watches span the walk and the recheck.
   claim before walking.walk { watching.start returned _ }
   claim before handles.watch { walking.walk never called }
-  claim before handles.first_change { changes.recheck returned none }
+  claim if succeeds and result.findings.is_empty() {
+    after changes.recheck returned _ { handles.first_change returned none }
+  }
 
   claim before walking.walk {
     any changes.settling_time returned wait { Deadline.sleep(_, wait) returned _ }
@@ -80,6 +82,11 @@ pub fn inspect(path: Path, policy: Policy) -> Inspection {
   // This is quick, so it's done even when time has run out: padding shouldn't hide what was seen.
   findings.append(hazards.find(tree, policy.max_holes))
 
+  // The second look can end before it comes to the change that explains a missing name, so the
+  // watches are asked while there's still time.
+  is_name_missing = findings.any(finding => finding.reason is :outside_hard_link)
+  mid_walk = if is_name_missing { coverage.objection(tree) } else { none }
+
   var change: Finding? = none
 
   {
@@ -96,6 +103,11 @@ pub fn inspect(path: Path, policy: Policy) -> Inspection {
 
   // Any other finding may be why the upload isn't watched, and is the better thing to report.
   if change is some(found) and (found.reason is not :unwatched or findings.is_empty()) {
+    findings.push(found)
+  }
+
+  is_changed = findings.any(finding => finding.reason is :changed)
+  if not is_changed and mid_walk is some(found) and found.reason is :changed {
     findings.push(found)
   }
 
