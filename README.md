@@ -36,8 +36,8 @@ it has to be given alone.
 
 A name that comes or goes during the walk can't be told from one outside. So a report that says
 `changed during inspection` gives `hard link whose other names weren't seen`, a review, in place of
-`hard link to something outside`. Run it again once the upload is still. Every other reason to reject
-stands, change or no change.
+`hard link to something outside`. Run it again once the upload is still. Every other reason to
+reject stands, change or no change.
 
 An ACL **lets others write** if it gives write to any named user or named group, and its mask allows
 write. A folder's default ACL also does if it gives write to everyone else (`other`). That goes for
@@ -49,6 +49,7 @@ The costliest trees tried within the default budgets took about 16 seconds and 2
 ## Running it well
 - **A verdict is about the upload as it was.** Nobody untrusted should be able to write to it between
   unpacking and installation.
+- **Keep the holding folder, and every folder above it, closed to members.**
 - **Uploads inherit a default ACL from the holding folder.** If that lets others write, every upload
   goes to review.
 - Run it as the user who owns the upload. Linux tells only that user and root whether a file is still
@@ -78,8 +79,8 @@ The inspector reads the upload into a tree in memory, and judges that. It's **pr
 - If nothing was found, the tree has no special file, no setuid, setgid, sticky or world-writable
   file or folder, no file with capabilities or more holes than the limit, and no file with more hard
   links than it has names in the tree. Holes are taken to be a file's size less its space on disk.
-- If nothing was found, every file in the tree has a judgment of its ACL, and every folder of both of
-  its own, and all are harmless. An ACL is only judged harmless if Linux says that there's none, or
+- If nothing was found, every file in the tree has a judgment of its ACL, and every folder of both
+  of its own, and all are harmless. An ACL is only judged harmless if Linux says that there's none, or
   its bytes don't let others write.
 - If nothing was found, every link ends at an entry of the installed add-on, and never leaves it on
   the way. That's by a model of Linux's lookup, in src/lookup.stet.
@@ -94,7 +95,8 @@ These are **only tested**:
 - That the tree and its listings match the disk, that harmless uploads are accepted, and which reason
   is given.
 - That an entry gets the judgments of its own ACLs, on random ACLs on the simulated disk and on
-  examples on a real one. ACLs that can't be read or understood are only tried on the simulated disk.
+  examples on a real one. ACLs that can't be read or understood, and a disk that keeps none, are
+  only simulated.
 - That relative links resolve as they really do in Linux, on 200 random tangles. Absolute ones have
   examples.
 - That every file and folder gets a watch, that the second look reads the right entry, that changes
@@ -109,10 +111,17 @@ These are **only tested**:
   disk alone.
 - That each example is the smallest, and names at most three other links.
 
-These **can be missed**, and NOTES.md has each as an open question:
+## Limits
+Inspection runs from when the watches are set until the second look begins, which is about the last
+quarter of a run. Most changes before and after that are noticed too, but these **can be missed**:
 - At the start of a run, a write through a memory mapping that's closed before its watch is set.
+  Watching 24,000 folders takes about half a second.
 - At the end, after an entry's second look, a write through a new mapping that stays open, or a hard
-  link to a symbolic link.
-- Holes in a file that has as much space reserved past its end, and a mounted file.
+  link from outside to a symbolic link.
 
-A swap of the upload's own folder, or of one above it, can also send **one watch** outside.
+There are three other limits:
+- Someone who can write to the holding folder, or to one above it, can swap a folder for a link and
+  send **one stray watch** or open outside. Nothing there is listed or read.
+- Holes are a file's size less its space on disk, so space that's reserved past its end can hide
+  them.
+- A mounted file isn't judged, since no upload can bring one.

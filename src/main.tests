@@ -26,6 +26,24 @@ test "the verdict is printed, and is the exit code" with scenarios {
   })
 }
 
+test "an upload may use all of a budget, and needing more is a review" with scenarios {
+  files = [("up/run.sh", "echo hi\n".bytes), ("up/lib/deep/a.txt", "a\n".bytes)]
+  scenarios.run(main, autostart: false, files: files, () => {
+    for options in ["", " --max-depth 3 --max-entries 4"] {
+      expect run_command("up --install-at /opt/up{options}") == CommandResult { stdout: "accept\n" }
+    }
+
+    for (option, reason) in [
+      ("--max-depth 2", `depth budget exhausted: "lib/deep" (the limit is 2)`),
+      ("--max-entries 3", `entry budget exhausted: "lib/deep" (the limit is 3)`),
+      ("--max-time 0s", `time budget exhausted: "." (the limit is 0s)`),
+    ] {
+      expect run_command("up --install-at /opt/up {option}")
+        == CommandResult { exit_code: 3, stdout: "review\n  review: {reason}\n" }
+    }
+  })
+}
+
 test "a missing upload or a bad option gets no verdict" with scenarios {
   with_upload(() => {
     expect gate("x")

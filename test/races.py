@@ -116,7 +116,8 @@ def make_upload(upload):
 
 
 def inspect_and_link_mid_walk(upload):
-    return inspect_and_change_at(upload, "m", lambda: os.link(f"{upload}/z/two", f"{upload}/a/copy"))
+    names = f"{upload}/z/two", f"{upload}/a/copy"
+    return inspect_and_change_at(upload, "m", lambda: os.link(*names))
 
 
 # A name that comes or goes mid-walk isn't a name outside.
