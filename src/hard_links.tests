@@ -3,7 +3,6 @@
 import file_details
 import io
 import system { At, Disks, FakeDisk }
-import tasks
 import unix { FakeWatch }
 import ./budgets { Budgets }
 import ./inspection { Policy }
