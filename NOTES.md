@@ -1,11 +1,9 @@
 # Notes
 
 ## Open questions
-- **Should a hard link be rejected if nothing could tell whether the upload changed?** Here it is,
-  since the report doesn't say `changed during inspection`. That takes watches that couldn't be set
-  or read, and a second look that ends early, as at a file that's open for writing. A name that was
-  made inside mid-walk is then still taken for one outside. A review there would also go for a true
-  outside link in an unchanging upload, which has to be rejected.
+- **Does an upload get a fingerprint if only an ACL couldn't be read or understood?** Here it
+  doesn't. ACLs aren't part of a fingerprint, but the report says `couldn't be examined`, which is
+  taken to mean that the upload wasn't seen whole.
 
 ## Rules that must always hold
 1. An upload that exhausts a budget, or that couldn't be seen whole, is never accepted.
@@ -21,6 +19,10 @@
 8. Whatever an upload is named, it only gets exit code 0 by being inspected and accepted.
 9. An upload with an ACL that lets others write, as README.md defines it, is never accepted.
 10. No report says both `changed during inspection` and `hard link to something outside`.
+11. With `--expect`, an upload is only accepted if it has that fingerprint.
+12. A fingerprint is only given for a whole upload that held still while it was judged and read.
+13. Reading keeps to the budgets, and never reads a special file or through a link.
+14. Without `--fingerprint` or `--expect`, no contents are read.
 
 ## Other rules
 - An upload may use all of its depth and entry budgets. Only needing more exhausts them. Its own
@@ -43,7 +45,13 @@
 - The second look ends at its first objection, which may come before a change. So if a hard link's
   other names are missing, a change that the watches saw during the walk is reported as well.
 - An entry whose change time is in the future counts as changed. Its modification time may be.
-- That an upload couldn't be watched is only reported if there's no other reason.
+- That an upload couldn't be watched is only reported if there's no other reason, or if a
+  fingerprint was asked for and no other reason says why there's none.
+- Contents are read after the links are judged, and before the second look. None are read if a reason
+  that was found by then rules out a fingerprint, and reading ends at the first file that fails.
+- A file is read up to the size that the walk saw, and once for each of its names. That may update
+  its access time, as listing does a folder's.
+- The byte budget is judged on the files that were seen, even if the walk was cut short.
 - An upload with a path of over 4,095 bytes can't be watched, and so goes to review.
 - Holes are a file's size less its space on disk, so what a disk compresses away counts as holes.
 - Owners, and extended attributes other than capabilities and POSIX ACLs, aren't judged.

@@ -119,9 +119,12 @@ quarter of a run. Most changes before and after that are noticed too, but these 
 - At the end, after an entry's second look, a write through a new mapping that stays open, or a hard
   link from outside to a symbolic link.
 
-There are three other limits:
+There are four other limits:
 - Someone who can write to the holding folder, or to one above it, can swap a folder for a link and
   send **one stray watch** or open outside. Nothing there is listed or read.
 - Holes are a file's size less its space on disk, so space that's reserved past its end can hide
   them.
+- A hard link **stays rejected when nothing could tell whether the upload changed.** That takes
+  watches that couldn't be set or read, and a second look that ends early, as at a file that's open
+  for writing. A name that was made inside mid-walk is then taken for one outside.
 - A mounted file isn't judged, since no upload can bring one.
