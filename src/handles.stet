@@ -74,6 +74,18 @@ pub fn open_folder(parent: Folder, entry: Entry) -> Folder {
   folder
 }
 
+// Opens a regular file that was examined. The library refuses a link, a pipe or a device.
+pub fn open_file(parent: Folder, entry: Entry) -> io.File {
+  file = parent.open(system.decode_file_name(entry.name))
+  if not file_details.metadata_of(file).is_same_file(entry.metadata) { fail file.error(:changed) }
+  file
+}
+
+// This read blocks. One that waits would fail when time runs out, as if the file were at fault.
+pub fn read_chunk(file: io.File, at: Int, size: Int) -> List<u8> {
+  file.read_exact(at, size) else fail file.error(:changed)
+}
+
 pub fn metadata_at(path: Path) -> Metadata {
   file_details.metadata(path, follow: false) else fail io.error(path, :missing)
 }
@@ -110,12 +122,10 @@ pub fn read_details(folder: Folder, edit entry: Entry) {
     last read_acl(_, :access) returned judgment and entry.acls == [judgment]
   }
 
-  name = system.decode_file_name(entry.name)
   if entry.metadata.kind is :link {
-    entry.target = file_details.link_target_in(folder, name)
+    entry.target = file_details.link_target_in(folder, system.decode_file_name(entry.name))
   } else if entry.metadata.kind is :file {
-    file = folder.open(name)
-    if not file_details.metadata_of(file).is_same_file(entry.metadata) { fail file.error(:changed) }
+    file = open_file(folder, entry)
     entry.acls = [read_acl(file.handle, :access)]
     entry.has_capabilities = has_capabilities(file)
   }

@@ -1,0 +1,90 @@
+// Reads an upload's contents into one hash, which any faithful copy of it shares.
+import codec
+import io { Folder }
+import sha256 { Sha256 }
+import system { FileKind }
+import ./budgets { Deadline, OutOfTime }
+import ./handles { Upload }
+import ./trees { Entry, Node, Tree }
+import ./walking
+
+pub data Fingerprint { digest: List<u8> } where digest.size == 32
+
+pub Fingerprint is Shown, FromText {
+  misfit = "must be 64 hex digits"
+
+  fn text(self) -> Text { codec.hex(@digest) }
+
+  fn read(text: Str) -> Fingerprint? {
+    digest = try codec.from_hex(text)
+    if digest.size == 32 { Fingerprint { digest } } else { none }
+  }
+}
+
+// The usual umasks leave these bits of a mode alone.
+const kept_mode_bits = 0o7102
+
+// How much of a file is held in memory, and read between two checks of the time.
+const chunk_size = 1 << 16
+
+// Hashes a record for each node, in the tree's order, which is the one that README.md gives. Fails
+// with a finding at the first entry that can't be read. It doesn't notice every change, so the
+// result only counts once the upload has had its second look.
+pub fn read(upload: Upload, tree: Tree, deadline: Deadline) -> Fingerprint {
+  var records = Sha256(), folders = List<Folder>()
+  for id, node in tree.nodes {
+    deadline.check()
+    value = value_of(upload, node, edit folders, deadline) catch io.Error(e) {
+      fail walking.failure_at(id, e.reason)
+    }
+
+    metadata = node.entry.metadata
+    kind = letter_for(metadata.kind) else panic("a special file rules out a fingerprint")
+    mode = (metadata.mode & kept_mode_bits).to_radix(8, 4)
+    records.add(concat(["{kind} {mode} ", tree.path(id), [0], value, [0]]))
+  }
+
+  Fingerprint { digest: copy records.digest()[..] }
+}
+
+table letter_for(kind: FileKind) -> Str? {
+  :folder => "d"
+  :file   => "f"
+  :link   => "l"
+  else    => none
+}
+
+// The nodes come depth first, so `folders` always begins with this one's ancestors.
+fn value_of(
+  upload: Upload,
+  node: Node,
+  edit folders: List<Folder>,
+  deadline: Deadline,
+) -> List<u8> {
+  folders.truncate(node.depth)
+  if node.depth == 0 {
+    folders.push(upload.reopen())
+    return []
+  }
+
+  parent = folders[node.depth - 1]
+  if node.entry.metadata.kind is :file {
+    return hash_file(parent, node.entry, deadline).into_bytes()
+  }
+
+  if not node.children.is_empty() { folders.push(handles.open_folder(parent, node.entry)) }
+  node.entry.target
+}
+
+// Stops at the size that the walk saw, so a file that grows can't outrun the byte budget.
+fn hash_file(parent: Folder, entry: Entry, deadline: Deadline) -> Text {
+  file = handles.open_file(parent, entry)
+  size = entry.metadata.size
+  var contents = Sha256()
+  for at in 0..size by chunk_size {
+    deadline.check()
+    contents.add(handles.read_chunk(file, at, min(chunk_size, size - at)))
+  }
+
+  codec.hex(contents.digest())
+}
