@@ -83,7 +83,7 @@ fn inspect() -> Inspection {
 }
 
 fn reported() -> List<Text> {
-  Inspection { tree, findings } = inspect()
+  Inspection { tree, findings, .. } = inspect()
   report.render(tree, findings).lines().map(line => copy line.trim())
 }
 
@@ -226,7 +226,7 @@ test "whatever ACLs an upload has, the entries that others can write to are foun
     }
   }
 
-  Inspection { tree, findings } = inspect()
+  Inspection { tree, findings, .. } = inspect()
   expect findings.map(finding => tree.path(finding.at).utf8_lossy()) == open_paths.keys().sorted()
   expect findings.all(finding => finding.reason.title == "ACL lets others write")
 }

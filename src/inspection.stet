@@ -2,6 +2,7 @@
 import system { FileTime }
 import ./budgets { Budgets, Deadline, OutOfTime }
 import ./changes
+import ./fingerprints { Fingerprint }
 import ./handles { Upload }
 import ./hazards
 import ./install { InstallFolder }
@@ -12,8 +13,14 @@ import ./verdicts { Finding }
 import ./walking
 import ./watching { Coverage }
 
-pub data Policy { install: InstallFolder, budgets: Budgets, max_holes: Int }
-pub data Inspection { tree: Tree, findings: List<Finding> }
+pub data Policy {
+  install: InstallFolder,
+  budgets: Budgets,
+  max_holes: Int,
+  wants_fingerprint: Bool = false,
+}
+
+pub data Inspection { tree: Tree, findings: List<Finding>, fingerprint: Fingerprint? }
 
 // Fails only if the upload's own folder can't be read.
 pub fn inspect(path: Path, policy: Policy) -> Inspection {
@@ -87,10 +94,19 @@ pub fn inspect(path: Path, policy: Policy) -> Inspection {
   is_name_missing = findings.any(finding => finding.reason is :outside_hard_link)
   mid_walk = if is_name_missing { coverage.objection(tree) } else { none }
 
-  var change: Finding? = none
+  var change: Finding? = none, unread: Finding? = none, fingerprint: Fingerprint? = none
 
   {
     links.judge(tree, policy.install, deadline, edit findings)
+
+    // This comes before the second look, so that a change while reading is noticed too.
+    if policy.wants_fingerprint and verdicts.allow_fingerprint(findings) {
+      fingerprint = fingerprints.read(upload, tree, deadline) catch Finding(found) {
+        unread = found
+        none
+      }
+    }
+
     change = changes.recheck(upload, tree, started, deadline) else coverage.objection(tree)
     deadline.check()
   } catch OutOfTime(_) {
@@ -101,8 +117,18 @@ pub fn inspect(path: Path, policy: Policy) -> Inspection {
     findings.push(Finding { reason: :out_of_time, at: top, detail: "the limit is {time}" })
   }
 
-  // Any other finding may be why the upload isn't watched, and is the better thing to report.
-  if change is some(found) and (found.reason is not :unwatched or findings.is_empty()) {
+  // The second look may have ended at the same entry, for the same reason.
+  if unread is some(found) and change != unread { findings.push(found) }
+
+  // Any other finding may be why the upload isn't watched, and is the better thing to report. But a
+  // missing fingerprint needs a reason that rules one out.
+  needs_reason = if policy.wants_fingerprint {
+    verdicts.allow_fingerprint(findings)
+  } else {
+    findings.is_empty()
+  }
+
+  if change is some(found) and (found.reason is not :unwatched or needs_reason) {
     findings.push(found)
   }
 
@@ -111,5 +137,7 @@ pub fn inspect(path: Path, policy: Policy) -> Inspection {
     findings.push(found)
   }
 
-  Inspection { tree, findings: hazards.allow_for_change(findings) }
+  if not verdicts.allow_fingerprint(findings) { fingerprint = none }
+
+  Inspection { tree, findings: hazards.allow_for_change(findings), fingerprint }
 }

@@ -22,7 +22,7 @@ fn make_upload() {
 }
 
 fn reported(limits: Policy = policy()) -> List<Text> {
-  Inspection { tree, findings } = inspect("up", limits)
+  Inspection { tree, findings, .. } = inspect("up", limits)
   report.render(tree, findings).lines().map(line => copy line.trim())
 }
 
@@ -45,7 +45,7 @@ test "an upload that exhausts a budget goes to review" {
 test "the walk keeps to any budgets, and says when it left something out" {
   make_upload()
   (depth, entries) = (each(0..5), each(0..7))
-  Inspection { tree, findings } = inspect("up", policy(depth, entries))
+  Inspection { tree, findings, .. } = inspect("up", policy(depth, entries))
 
   expect tree.nodes.size - 1 <= entries and tree.nodes.all(node => node.depth <= depth)
   expect findings.is_empty() == (depth >= 3 and entries >= 5)

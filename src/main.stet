@@ -26,6 +26,7 @@ data Options {
   max_time: Duration = 30s,    // how long the inspection may take
   // how many bytes of holes sparse files may have, such as 64M
   max_holes: ByteCount = ByteCount { bytes: 256 << 20 },
+  fingerprint: Bool,  // read the files' contents too, and print the upload's fingerprint
 }
 
 Options is cli.Cli {
@@ -45,6 +46,7 @@ fn Options.policy(self) -> Policy {
     install: @install_at,
     budgets: Budgets { depth: @max_depth, entries: @max_entries, time: @max_time },
     max_holes: @max_holes.bytes,
+    wants_fingerprint: @fingerprint,
   }
 }
 
@@ -82,10 +84,14 @@ fn report_usage(error: cli.Error) -> u8 {
 fn run(options: Options) -> u8 {
   claim if succeeds and result == 0 { was_accepted() }
 
-  (_, outcome) = tasks.race(() => watchdog.wait_out(options.max_time), () => inspect(options))
+  (_, outcome) = tasks.race(
+    () => watchdog.wait_out(options.max_time, options.fingerprint),
+    () => inspect(options),
+  )
   match outcome {
-    :inspected(Inspection { tree, findings }) => {
-      io.write_stdout(report.render(tree, findings))
+    :inspected(Inspection { tree, findings, fingerprint }) => {
+      ending = if options.fingerprint { report.fingerprint_line(fingerprint) } else { "" }
+      io.write_stdout(report.render(tree, findings) + ending)
       verdicts.decide(findings).exit_code
     }
     :failed(error) => fail error

@@ -5,6 +5,9 @@ import sim
 import tasks
 import server/scenarios { CommandResult, main_host, run_command, start_command }
 
+const small_fingerprint = "efed192f7fef90985f69a63fd31063fb75f37946ae16e2ef1a3b7954aa95a72b"
+
+// The upload has that fingerprint.
 fn with_upload(scene: fn()) {
   scenarios.run(main, autostart: false, files: [("up/a/b", "1"), ("up/c", "2")], scene)
 }
@@ -75,24 +78,50 @@ test "the default limits are those in README.md" with scenarios {
   })
 }
 
-const most_operations = 80
+const sample_fingerprint = "48519de0c844db7ea845ef698189c5373e8ccec519202afb722ae6492039c939"
+
+// With "a\n" as `text`, the upload has that fingerprint, and 8 bytes.
+fn with_sample(top: Str, text: Str, scene: fn()) {
+  scenarios.run(main, autostart: false, () => {
+    for (name, contents) in [("lib/a.txt", text), ("lib.txt", "hello\n"), ("Z", "")] {
+      scenarios.write_file("{top}/{name}", contents)
+    }
+
+    scene()
+  })
+}
+
+test "a fingerprint is the last line, if one was asked for" with scenarios {
+  with_sample("up", "a\n", () => {
+    expect gate("up --fingerprint")
+      == CommandResult { stdout: "accept\nfingerprint: {sample_fingerprint}\n" }
+    expect gate("x --fingerprint") is CommandResult { exit_code: 2, stdout: "", .. }
+  })
+}
+
+// What a run has to print after its reasons, if it gives no fingerprint.
+fn ending_for(options: Str) -> Str {
+  if options.is_empty() { "" } else { "fingerprint: none\n" }
+}
+
+const most_operations = 100
 
 test "time can run out at any call to the disk" with scenarios {
   with_upload(() => {
-    operation = each(1..=most_operations)
+    (operation, options) = (each(1..=most_operations), each("", " --fingerprint"))
     (outcome, delay) = sim.pause_at_file_operation(
       operation,
       1m,
-      () => gate("up --max-time 5s"),
+      () => gate("up --max-time 5s{options}"),
       _ => tasks.sleep(5s),
     )
 
     if operation == most_operations { expect delay is none }  // So no call was left out.
     expect outcome.stdout
       == if delay is none {
-        "accept\n"
+        "accept\n{if options.is_empty() { "" } else { "fingerprint: {small_fingerprint}\n" }}"
       } else {
-        "review\n  review: time budget exhausted: \".\" (the limit is 5s)\n"
+        "review\n  review: time budget exhausted: \".\" (the limit is 5s)\n{ending_for(options)}"
       }
   })
 }
@@ -101,13 +130,15 @@ test "wherever the disk stops answering, the run ends a second after its budget"
   with_upload(() => {
     path = each("up", "up/a", "up/a/b", "up/c")
     main_host().edit_disk(disk => { expect disk.stall(path) })
-    process = start_command("up --max-time 5s --install-at /opt/chat")
+    options = each("", " --fingerprint")
+    process = start_command("up --max-time 5s --install-at /opt/chat{options}")
 
     _ = tasks.sleep(5999ms)
     expect process.exit_code() is none
     _ = tasks.sleep(2ms)
     expect process.exit_code() == 3
-    expect process.stdout() == "review\n  review: time budget exhausted: \".\" (the limit is 5s)\n"
+    expect process.stdout()
+      == "review\n  review: time budget exhausted: \".\" (the limit is 5s)\n{ending_for(options)}"
   })
 }
 
@@ -143,11 +174,11 @@ fn tamper(how: Tampering) {
 test "an upload that changes before any call to the disk isn't accepted" with scenarios {
   with_upload(() => {
     (how, began) = (each(Tampering.all), Clock.monotonic())
-    operation = each(1..=most_operations)
+    (operation, options) = (each(1..=most_operations), each("", " --fingerprint"))
     (outcome, tampering) = sim.pause_at_file_operation(
       operation,
       1m,
-      () => gate("up"),
+      () => gate("up{options}"),
       _ => {
         // Until the disk's clock ticks, a change can't be told from one made before the run.
         if Clock.monotonic() - began < 10ms { _ = tasks.sleep(10ms) }
@@ -159,6 +190,7 @@ test "an upload that changes before any call to the disk isn't accepted" with sc
     if operation == most_operations { expect tampering is none }  // So no call was left out.
     expect (outcome.exit_code == 0) == (tampering is none)
     expect outcome.stdout.contains("changed during inspection") == (tampering is not none)
+    if tampering is not none { expect outcome.stdout.ends_with(ending_for(options)) }
     expect not outcome.stdout.contains("setuid")
   })
 }

@@ -1,4 +1,5 @@
 // Words an inspection for a moderator. Its size doesn't grow with the upload's.
+import ./fingerprints { Fingerprint }
 import ./trees { Id, Tree }
 import ./verdicts { Finding, Reason }
 
@@ -40,8 +41,14 @@ pub fn render(tree: Tree, findings: [Finding]) -> Text {
 }
 
 // The report for an inspection that never ended, so that what it found isn't known.
-pub fn render_abandoned(budget: Duration) -> Text {
-  "review\n  review: {Reason.out_of_time.title}: \".\" (the limit is {budget})\n"
+pub fn render_abandoned(budget: Duration, wants_fingerprint: Bool) -> Text {
+  report = "review\n  review: {Reason.out_of_time.title}: \".\" (the limit is {budget})\n"
+  if wants_fingerprint { report + fingerprint_line(none) } else { report }
+}
+
+// Ends every report of a run that was asked for a fingerprint.
+pub fn fingerprint_line(fingerprint: Fingerprint?) -> Text {
+  "fingerprint: {fingerprint?.text() else "none"}\n"
 }
 
 // It's empty if nothing was found for that reason.

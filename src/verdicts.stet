@@ -9,28 +9,28 @@ pub table Verdict | exit_code: u8 {
 }
 
 // A report lists its reasons in this order.
-pub table Reason      | rejects: Bool | title: Str {
-  escaping_link       | true          | "link leaves the add-on"
-  special_file        | true          | "special file"
-  set_id              | true          | "setuid or setgid file"
-  capabilities        | true          | "file with capabilities"
-  sparse_file         | true          | "enormous sparse file"
-  outside_hard_link   | true          | "hard link to something outside"
-  mount_point         | true          | "mount point"
-  too_deep            | false         | "depth budget exhausted"
-  too_many_entries    | false         | "entry budget exhausted"
-  out_of_time         | false         | "time budget exhausted"
-  changed             | false         | "changed during inspection"
-  open_for_writing    | false         | "still open for writing"
-  unwatched           | false         | "couldn't be watched for changes"
-  unreadable          | false         | "couldn't be examined"
-  unusual_mode        | false         | "unusual mode"
-  open_acl            | false         | "ACL lets others write"
-  sparse_total        | false         | "sparse files that are enormous together"
-  unmatched_hard_link | false         | "hard link whose other names weren't seen"
-  broken_link         | false         | "link to nothing"
-  looping_link        | false         | "link loops, or passes through too many"
-  unresolved_link     | false         | "link into a part that wasn't seen"
+pub table Reason      | rejects: Bool | allows_fingerprint: Bool | title: Str {
+  escaping_link       | true          | false                    | "link leaves the add-on"
+  special_file        | true          | false                    | "special file"
+  set_id              | true          | false                    | "setuid or setgid file"
+  capabilities        | true          | false                    | "file with capabilities"
+  sparse_file         | true          | false                    | "enormous sparse file"
+  outside_hard_link   | true          | false                    | "hard link to something outside"
+  mount_point         | true          | false                    | "mount point"
+  too_deep            | false         | false                    | "depth budget exhausted"
+  too_many_entries    | false         | false                    | "entry budget exhausted"
+  out_of_time         | false         | false                    | "time budget exhausted"
+  changed             | false         | false                    | "changed during inspection"
+  open_for_writing    | false         | false                    | "still open for writing"
+  unwatched           | false         | false                    | "couldn't be watched for changes"
+  unreadable          | false         | false                    | "couldn't be examined"
+  unusual_mode        | false         | true                     | "unusual mode"
+  open_acl            | false         | true                     | "ACL lets others write"
+  sparse_total        | false         | true                     | "sparse files that are enormous together"
+  unmatched_hard_link | false         | false                    | "hard link whose other names weren't seen"
+  broken_link         | false         | true                     | "link to nothing"
+  looping_link        | false         | true                     | "link loops, or passes through too many"
+  unresolved_link     | false         | false                    | "link into a part that wasn't seen"
 }
 
 // One occurrence of a reason.
@@ -49,4 +49,8 @@ pub fn decide(findings: [Finding]) -> Verdict {
 
   if findings.is_empty() { return :accept }
   if findings.any(finding => finding.reason.rejects) { :reject } else { :review }
+}
+
+pub fn allow_fingerprint(findings: [Finding]) -> Bool {
+  findings.all(finding => finding.reason.allows_fingerprint)
 }

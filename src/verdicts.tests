@@ -11,3 +11,8 @@ test "the reasons that reject are those in README.md" {
     :mount_point,
   ]
 }
+
+test "the reasons that leave an upload its fingerprint are those in README.md" {
+  expect Reason.all.filter(reason => allow_fingerprint([Finding { reason, at: top }]))
+    == [:unusual_mode, :open_acl, :sparse_total, :broken_link, :looping_link]
+}

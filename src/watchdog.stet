@@ -8,10 +8,10 @@ import ./verdicts { Verdict }
 const grace = 1s
 
 // Waits on another thread until it's canceled, or else ends the program with a review.
-pub fn wait_out(budget: Duration) {
+pub fn wait_out(budget: Duration, wants_fingerprint: Bool) {
   cores.each(2, core => {
     if core == 1 and tasks.sleep(budget + grace) is :woke {
-      for line in report.render_abandoned(budget).lines() { Console.print(line) }
+      for line in report.render_abandoned(budget, wants_fingerprint).lines() { Console.print(line) }
       tasks.quit(Verdict.review.exit_code)
     }
   })

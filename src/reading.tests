@@ -1,0 +1,134 @@
+// Inspects uploads on a fake disk, and checks which are read, and which get a fingerprint.
+import file_details
+import system { Disks, FakeDisk }
+import unix { FakeWatch }
+import ./budgets { Budgets }
+import ./inspection { Inspection, Policy }
+import ./samples
+import ./verdicts { Reason }
+
+with Fs, Disk, FileInfo, FileControl, Disks = FakeDisk.new(), Watch = FakeWatch.new()
+
+// Makes an upload of 4 entries, 2 deep, whose files have 12 bytes.
+fn make_upload() {
+  for path in ["up/a/b", "up/a/c", "up/d"] { Fs.write_file(path, "text") }
+}
+
+fn policy(depth: Size = 9, entries: Size = 99, time: Duration = 1m) -> Policy {
+  Policy {
+    install: samples.install_folder(),
+    budgets: Budgets { depth, entries, time },
+    max_holes: 1 << 20,
+    wants_fingerprint: true,
+  }
+}
+
+// The reasons that were found, and whether there's a fingerprint.
+fn outcome(limits: Policy = policy()) -> (List<Reason>, Bool) {
+  Inspection { findings, fingerprint, .. } = inspection.inspect("up", limits)
+  (findings.map(finding => finding.reason), fingerprint is not none)
+}
+
+test "contents are only read if a fingerprint was asked for" {
+  make_upload()
+  expect outcome(Policy { ..policy(), wants_fingerprint: false }) == ([], false)
+  expect Disk.read_at never called
+
+  expect outcome() == ([], true)
+  expect Disk.read_at.calls.size == 3 and Fs.open_count() == 0
+}
+
+test "an upload that wasn't seen whole has no fingerprint" {
+  make_upload()
+  expect outcome(policy(depth: 1)) == ([:too_deep], false)
+  expect outcome(policy(entries: 3)) == ([:too_many_entries], false)
+  expect outcome(policy(time: 0s)) == ([:out_of_time], false)
+
+  file_details.chmod("up/d", 0)
+  expect outcome() == ([:unreadable], false)
+}
+
+test "nothing is read once there's a reason to reject" {
+  make_upload()
+  reason = each(Reason.escaping_link, :set_id, :outside_hard_link)
+  match reason {
+    :escaping_link => file_details.make_symlink("..", "up/z")
+    :set_id => file_details.chmod("up/d", 0o4755)
+    else => file_details.make_hard_link("up/d", "beside")
+  }
+
+  expect outcome() == ([reason], false)
+  expect Disk.read_at never called
+}
+
+test "a review that leaves nothing unseen has a fingerprint" {
+  make_upload()
+  file_details.chmod("up/d", 0o666)
+  file_details.make_symlink("nothing", "up/broken")
+  file_details.make_symlink("loop", "up/loop")
+  expect outcome() == ([:unusual_mode, :broken_link, :looping_link], true)
+}
+
+test "a file with a writer, or with one who left no stamp, rules out a fingerprint" {
+  make_upload()
+  FileInfo.has_writer_in.answer_next(:yes)
+  expect outcome() == ([:open_for_writing], false)
+
+  FakeWatch.new().after(10ms, :closed_after_write, "up/d")
+  expect outcome() == ([:changed], false)
+}
+
+test "not being watched is reported if nothing else says why there's no fingerprint" {
+  make_upload()
+  file_details.chmod("up/d", 0o666)
+  FileInfo.has_writer_in.answer_next(:unknown)
+  expect outcome() == ([:unusual_mode, :unwatched], false)
+
+  Fs.max_watches = 2
+  expect outcome() == ([:unusual_mode, :unwatched], false)
+  expect outcome(Policy { ..policy(), wants_fingerprint: false }) == ([:unusual_mode], false)
+
+  file_details.chmod("up/d", 0o4755)
+  expect outcome() == ([:set_id], false)
+}
+
+test "a file that can't be read couldn't be examined, and the second look still happens" {
+  make_upload()
+  Disk.read_at.answer_next(:failed(:other))
+  expect outcome() == ([:unreadable], false)
+
+  Disk.read_at.answer_next(:failed(:other))
+  FileInfo.has_writer_in.answer_next(:yes)
+  expect outcome() == ([:unreadable, :open_for_writing], false)
+}
+
+test "if any one call to the disk fails, there's no fingerprint, and a reason says why" {
+  make_upload()
+  file_details.chmod("up/d", 0o666)
+  call = each(0..=119)
+  Fs.failing_calls = [call]
+  (reasons, has_fingerprint) = outcome() catch _ { return }
+
+  has_failed = Fs.failing_calls.is_empty()
+  expect has_fingerprint == not has_failed
+  expect (reasons.has(:unreadable) or reasons.has(:unwatched)) == has_failed
+  if call == 119 { expect not has_failed }  // So no call was left out.
+}
+
+// The fake disk fails the test by itself if anything is read through the link that it plants.
+test "a name that's swapped just before any lookup is never read outside, or fingerprinted as it was" {
+  make_upload()
+  turn = each(0..=299)
+  Fs.simulate_swap_attack("up", turn)
+  Inspection { findings, fingerprint, .. } = inspection.inspect("up", policy())
+
+  // This swap leaves no stamp and wakes no watch. So if it plants a world-writable folder before
+  // the walk, the upload just has that folder, and holds still.
+  if findings.map(finding => finding.reason) == [:unusual_mode] {
+    expect fingerprint == inspection.inspect("up", policy()).fingerprint
+  } else {
+    expect (fingerprint is none) == Fs.was_swapped()
+  }
+
+  if turn == 299 { expect not Fs.was_swapped() }  // So no lookup was left out.
+}
