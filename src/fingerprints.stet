@@ -5,7 +5,8 @@ import sha256 { Sha256 }
 import system { FileKind }
 import ./budgets { Deadline, OutOfTime }
 import ./handles { Upload }
-import ./trees { Entry, Node, Tree }
+import ./trees { Entry, Node, Tree, top }
+import ./verdicts { Finding }
 import ./walking
 
 pub data Fingerprint { digest: List<u8> } where digest.size == 32
@@ -19,6 +20,21 @@ pub Fingerprint is Shown, FromText {
     digest = try codec.from_hex(text)
     if digest.size == 32 { Fingerprint { digest } } else { none }
   }
+}
+
+// What a run that asks for a fingerprint sets.
+pub data Request { max_bytes: Int }
+
+// Holes count, and so does each name of a file, since they all have to be hashed.
+pub fn check_size(tree: Tree, max_bytes: Int) -> Finding? {
+  // This is an i128 because a few files' sizes can add up to more than an Int holds.
+  var total: i128 = 0
+  for node in tree.nodes {
+    if node.entry.metadata.kind is :file { total += node.entry.metadata.size }
+  }
+
+  if total <= max_bytes { return none }
+  Finding { reason: :too_many_bytes, at: top, detail: "the limit is {max_bytes}" }
 }
 
 // The usual umasks leave these bits of a mode alone.

@@ -1,8 +1,9 @@
 // Walks an upload on a fake disk, and then reads it.
 import file_details
 import system { FakeDisk }
+import unix { Metadata }
 import ./budgets { Budgets }
-import ./verdicts { Finding }
+import ./samples { entry, plain, tree_of }
 
 with Fs, Disk, FileInfo, FileControl = FakeDisk.new()
 
@@ -112,6 +113,15 @@ test "time can run out within one file" with Clock = SlowReads {} {
   (upload, tree) = walked()
   expect read(upload, tree, Deadline.after(2s)) fails OutOfTime {}
   expect Disk.read_at.calls.size == 2
+}
+
+test "only files' sizes are charged, and no sum of them overflows" {
+  (folder, link) = (Metadata { ..plain(:folder), size: 9 }, Metadata { ..plain(:link), size: 9 })
+  expect check_size(tree_of([entry("a", folder), entry("b", link)]), 0) is none
+
+  huge = Metadata { ..plain(:file), size: Int.max_value() }
+  expect check_size(tree_of([entry("a", huge)]), Int.max_value()) is none
+  expect check_size(tree_of([entry("a", huge), entry("b", huge)]), Int.max_value()) is not none
 }
 
 test "a fingerprint is written as 64 hex digits, in either case" {

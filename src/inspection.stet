@@ -2,7 +2,7 @@
 import system { FileTime }
 import ./budgets { Budgets, Deadline, OutOfTime }
 import ./changes
-import ./fingerprints { Fingerprint }
+import ./fingerprints { Fingerprint, Request }
 import ./handles { Upload }
 import ./hazards
 import ./install { InstallFolder }
@@ -17,7 +17,7 @@ pub data Policy {
   install: InstallFolder,
   budgets: Budgets,
   max_holes: Int,
-  wants_fingerprint: Bool = false,
+  request: Request? = none,  // for a fingerprint. Without one, no contents are read
 }
 
 pub data Inspection { tree: Tree, findings: List<Finding>, fingerprint: Fingerprint? }
@@ -88,6 +88,10 @@ pub fn inspect(path: Path, policy: Policy) -> Inspection {
 
   // This is quick, so it's done even when time has run out: padding shouldn't hide what was seen.
   findings.append(hazards.find(tree, policy.max_holes))
+  if policy.request is some(request)
+      and fingerprints.check_size(tree, request.max_bytes) is some(found) {
+    findings.push(found)
+  }
 
   // The second look can end before it comes to the change that explains a missing name, so the
   // watches are asked while there's still time.
@@ -100,7 +104,7 @@ pub fn inspect(path: Path, policy: Policy) -> Inspection {
     links.judge(tree, policy.install, deadline, edit findings)
 
     // This comes before the second look, so that a change while reading is noticed too.
-    if policy.wants_fingerprint and verdicts.allow_fingerprint(findings) {
+    if policy.request is not none and verdicts.allow_fingerprint(findings) {
       fingerprint = fingerprints.read(upload, tree, deadline) catch Finding(found) {
         unread = found
         none
@@ -122,7 +126,7 @@ pub fn inspect(path: Path, policy: Policy) -> Inspection {
 
   // Any other finding may be why the upload isn't watched, and is the better thing to report. But a
   // missing fingerprint needs a reason that rules one out.
-  needs_reason = if policy.wants_fingerprint {
+  needs_reason = if policy.request is not none {
     verdicts.allow_fingerprint(findings)
   } else {
     findings.is_empty()

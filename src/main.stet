@@ -6,6 +6,7 @@ import io
 import settings { SizeBase }
 import tasks
 import ./budgets { Budgets }
+import ./fingerprints { Request }
 import ./inspection { Inspection, Policy }
 import ./install { InstallFolder }
 import ./report
@@ -15,6 +16,7 @@ import ./watchdog
 claim never uses files except [files.read]
 
 const no_verdict: u8 = 2
+const default_max_bytes = 1 << 30
 
 // Inspects an unpacked add-on. Exits with 0 for accept, 3 for review, 4 for reject, and 2 if
 // there's no verdict.
@@ -26,11 +28,15 @@ data Options {
   max_time: Duration = 30s,    // how long the inspection may take
   // how many bytes of holes sparse files may have, such as 64M
   max_holes: ByteCount = ByteCount { bytes: 256 << 20 },
-  fingerprint: Bool,  // read the files' contents too, and print the upload's fingerprint
-}
+  fingerprint: Bool,      // read the files' contents too, and print the upload's fingerprint
+  max_bytes: ByteCount?,  // how many bytes may be read for a fingerprint (1G by default)
+} where max_bytes is none or fingerprint, "--max-bytes needs --fingerprint"
 
 Options is cli.Cli {
-  upload as "UPLOAD", install_at as "--install-at FOLDER", max_holes as "--max-holes SIZE"
+  upload as "UPLOAD",
+  install_at as "--install-at FOLDER",
+  max_holes as "--max-holes SIZE",
+  max_bytes as "--max-bytes SIZE"
 }
 
 data ByteCount { bytes: Int }
@@ -42,11 +48,12 @@ ByteCount is Shown, FromText {
 }
 
 fn Options.policy(self) -> Policy {
+  request = Request { max_bytes: @max_bytes?.bytes else default_max_bytes }
   Policy {
     install: @install_at,
     budgets: Budgets { depth: @max_depth, entries: @max_entries, time: @max_time },
     max_holes: @max_holes.bytes,
-    wants_fingerprint: @fingerprint,
+    request: if @fingerprint { request } else { none },
   }
 }
 

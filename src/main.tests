@@ -72,7 +72,7 @@ test "an upload whose name asks for help gets no verdict" with scenarios {
 test "the default limits are those in README.md" with scenarios {
   with_upload(() => {
     help = run_command("--help").stdout
-    for limit in ["32", "50000", "30s", "268435456"] {
+    for limit in ["32", "50000", "30s", "268435456", "1G"] {
       expect help.contains("({limit} by default)")
     }
   })
@@ -96,6 +96,24 @@ test "a fingerprint is the last line, if one was asked for" with scenarios {
     expect gate("up --fingerprint")
       == CommandResult { stdout: "accept\nfingerprint: {sample_fingerprint}\n" }
     expect gate("x --fingerprint") is CommandResult { exit_code: 2, stdout: "", .. }
+  })
+}
+
+test "--max-bytes limits what's read for a fingerprint, and is a bad option without one"
+    with scenarios {
+  with_sample("up", "a\n", () => {
+    expect gate("up --fingerprint --max-bytes 8")
+      == CommandResult { stdout: "accept\nfingerprint: {sample_fingerprint}\n" }
+    expect gate("up --fingerprint --max-bytes 7") == CommandResult {
+      exit_code: 3,
+      stdout: "review\n  review: byte budget exhausted: \".\" (the limit is 7)\nfingerprint: none\n",
+    }
+
+    expect gate("up --fingerprint --max-bytes -1") is CommandResult { exit_code: 2, stdout: "", .. }
+    expect gate("up --max-bytes 1G") == CommandResult {
+      exit_code: 2,
+      stderr: "addon-gate: --max-bytes needs --fingerprint (see --help)\n",
+    }
   })
 }
 

@@ -1,8 +1,10 @@
 // Inspects uploads on a fake disk, and checks which are read, and which get a fingerprint.
 import file_details
+import io
 import system { Disks, FakeDisk }
 import unix { FakeWatch }
 import ./budgets { Budgets }
+import ./fingerprints { Request }
 import ./inspection { Inspection, Policy }
 import ./samples
 import ./verdicts { Reason }
@@ -14,12 +16,12 @@ fn make_upload() {
   for path in ["up/a/b", "up/a/c", "up/d"] { Fs.write_file(path, "text") }
 }
 
-fn policy(depth: Size = 9, entries: Size = 99, time: Duration = 1m) -> Policy {
+fn policy(depth: Size = 9, entries: Size = 99, time: Duration = 1m, bytes: Int = 99) -> Policy {
   Policy {
     install: samples.install_folder(),
     budgets: Budgets { depth, entries, time },
     max_holes: 1 << 20,
-    wants_fingerprint: true,
+    request: Request { max_bytes: bytes },
   }
 }
 
@@ -31,7 +33,7 @@ fn outcome(limits: Policy = policy()) -> (List<Reason>, Bool) {
 
 test "contents are only read if a fingerprint was asked for" {
   make_upload()
-  expect outcome(Policy { ..policy(), wants_fingerprint: false }) == ([], false)
+  expect outcome(Policy { ..policy(), request: none }) == ([], false)
   expect Disk.read_at never called
 
   expect outcome() == ([], true)
@@ -46,6 +48,23 @@ test "an upload that wasn't seen whole has no fingerprint" {
 
   file_details.chmod("up/d", 0)
   expect outcome() == ([:unreadable], false)
+}
+
+test "an upload may use all of its byte budget, and nothing is read of one that needs more" {
+  make_upload()
+  file_details.make_hard_link("up/d", "up/e")
+  io.open_to_write("up/holes").resize(10)
+  expect outcome(policy(bytes: 25)) == ([:too_many_bytes], false)
+  expect Disk.read_at never called
+
+  expect outcome(policy(bytes: 26)) == ([], true)
+  expect Disk.read_at.calls.sum(call => if call.result is :ok(size) { size } else { 0 }) == 26
+}
+
+test "the byte budget is judged on the files that were seen" {
+  make_upload()
+  expect outcome(policy(depth: 1, bytes: 4)) == ([:too_deep], false)
+  expect outcome(policy(depth: 1, bytes: 3)) == ([:too_deep, :too_many_bytes], false)
 }
 
 test "nothing is read once there's a reason to reject" {
@@ -86,7 +105,7 @@ test "not being watched is reported if nothing else says why there's no fingerpr
 
   Fs.max_watches = 2
   expect outcome() == ([:unusual_mode, :unwatched], false)
-  expect outcome(Policy { ..policy(), wants_fingerprint: false }) == ([:unusual_mode], false)
+  expect outcome(Policy { ..policy(), request: none }) == ([:unusual_mode], false)
 
   file_details.chmod("up/d", 0o4755)
   expect outcome() == ([:set_id], false)

@@ -20,6 +20,7 @@ pub table Reason      | rejects: Bool | allows_fingerprint: Bool | title: Str {
   too_deep            | false         | false                    | "depth budget exhausted"
   too_many_entries    | false         | false                    | "entry budget exhausted"
   out_of_time         | false         | false                    | "time budget exhausted"
+  too_many_bytes      | false         | false                    | "byte budget exhausted"
   changed             | false         | false                    | "changed during inspection"
   open_for_writing    | false         | false                    | "still open for writing"
   unwatched           | false         | false                    | "couldn't be watched for changes"
