@@ -23,7 +23,7 @@ pub Fingerprint is Shown, FromText {
 }
 
 // What a run that asks for a fingerprint sets.
-pub data Request { max_bytes: Int }
+pub data Request { max_bytes: Int, expected: Fingerprint? = none }
 
 // Holes count, and so does each name of a file, since they all have to be hashed.
 pub fn check_size(tree: Tree, max_bytes: Int) -> Finding? {

@@ -142,6 +142,11 @@ pub fn inspect(path: Path, policy: Policy) -> Inspection {
   }
 
   if not verdicts.allow_fingerprint(findings) { fingerprint = none }
+  if fingerprint is some(actual)
+      and policy.request?.expected is some(expected)
+      and actual != expected {
+    findings.push(Finding { reason: :unexpected, at: top })
+  }
 
   Inspection { tree, findings: hazards.allow_for_change(findings), fingerprint }
 }

@@ -6,7 +6,7 @@ import io
 import settings { SizeBase }
 import tasks
 import ./budgets { Budgets }
-import ./fingerprints { Request }
+import ./fingerprints { Fingerprint, Request }
 import ./inspection { Inspection, Policy }
 import ./install { InstallFolder }
 import ./report
@@ -28,14 +28,18 @@ data Options {
   max_time: Duration = 30s,    // how long the inspection may take
   // how many bytes of holes sparse files may have, such as 64M
   max_holes: ByteCount = ByteCount { bytes: 256 << 20 },
-  fingerprint: Bool,      // read the files' contents too, and print the upload's fingerprint
-  max_bytes: ByteCount?,  // how many bytes may be read for a fingerprint (1G by default)
-} where max_bytes is none or fingerprint, "--max-bytes needs --fingerprint"
+  fingerprint: Bool,       // read the files' contents too, and print the upload's fingerprint
+  expected: Fingerprint?,  // the same, and reject an upload that has another fingerprint
+  max_bytes: ByteCount?,   // how many bytes may be read for a fingerprint (1G by default)
+}
+  where max_bytes is none or fingerprint or expected is not none,
+    "--max-bytes needs --fingerprint or --expect"
 
 Options is cli.Cli {
   upload as "UPLOAD",
   install_at as "--install-at FOLDER",
   max_holes as "--max-holes SIZE",
+  expected as "--expect HEX",
   max_bytes as "--max-bytes SIZE"
 }
 
@@ -47,13 +51,15 @@ ByteCount is Shown, FromText {
   fn read(text: Str) -> ByteCount? { ByteCount { bytes: try SizeBase.binary.parse_size(text) } }
 }
 
+fn Options.wants_fingerprint(self) -> Bool { @fingerprint or @expected is not none }
+
 fn Options.policy(self) -> Policy {
-  request = Request { max_bytes: @max_bytes?.bytes else default_max_bytes }
+  request = Request { max_bytes: @max_bytes?.bytes else default_max_bytes, expected: @expected }
   Policy {
     install: @install_at,
     budgets: Budgets { depth: @max_depth, entries: @max_entries, time: @max_time },
     max_holes: @max_holes.bytes,
-    request: if @fingerprint { request } else { none },
+    request: if @wants_fingerprint() { request } else { none },
   }
 }
 
@@ -92,12 +98,12 @@ fn run(options: Options) -> u8 {
   claim if succeeds and result == 0 { was_accepted() }
 
   (_, outcome) = tasks.race(
-    () => watchdog.wait_out(options.max_time, options.fingerprint),
+    () => watchdog.wait_out(options.max_time, options.wants_fingerprint()),
     () => inspect(options),
   )
   match outcome {
     :inspected(Inspection { tree, findings, fingerprint }) => {
-      ending = if options.fingerprint { report.fingerprint_line(fingerprint) } else { "" }
+      ending = if options.wants_fingerprint() { report.fingerprint_line(fingerprint) } else { "" }
       io.write_stdout(report.render(tree, findings) + ending)
       verdicts.decide(findings).exit_code
     }

@@ -112,8 +112,47 @@ test "--max-bytes limits what's read for a fingerprint, and is a bad option with
     expect gate("up --fingerprint --max-bytes -1") is CommandResult { exit_code: 2, stdout: "", .. }
     expect gate("up --max-bytes 1G") == CommandResult {
       exit_code: 2,
-      stderr: "addon-gate: --max-bytes needs --fingerprint (see --help)\n",
+      stderr: "addon-gate: --max-bytes needs --fingerprint or --expect (see --help)\n",
     }
+  })
+}
+
+test "a faithful copy matches, whatever it's named and wherever it will be installed"
+    with scenarios {
+  with_sample("copy", "a\n", () => {
+    options = "--expect {sample_fingerprint.upper_ascii()}{each("", " --fingerprint")}"
+    expect run_command("copy --install-at /srv/chat {options}")
+      == CommandResult { stdout: "accept\nfingerprint: {sample_fingerprint}\n" }
+  })
+}
+
+test "a rewritten upload is rejected, and its own fingerprint is shown" with scenarios {
+  with_sample("up", "b\n", () => {
+    rewritten = "1e6928cf9d2af0f97ab05f507526465a84fd87ef7be29d391345e5eda5d36751"
+    expect gate("up --expect {sample_fingerprint}") == CommandResult {
+      exit_code: 4,
+      stdout: "reject\n  reject: not the expected upload: \".\"\nfingerprint: {rewritten}\n",
+    }
+  })
+}
+
+test "having no fingerprint is no mismatch" with scenarios {
+  with_sample("up", each("a\n", "b\n"), () => {
+    for (options, reason) in [
+      ("--max-bytes 7", `byte budget exhausted: "." (the limit is 7)`),
+      ("--fingerprint --max-depth 1", `depth budget exhausted: "lib" (the limit is 1)`),
+    ] {
+      expect gate("up --expect {sample_fingerprint} {options}")
+        == CommandResult { exit_code: 3, stdout: "review\n  review: {reason}\nfingerprint: none\n" }
+    }
+  })
+}
+
+test "--expect takes nothing but 64 hex digits" with scenarios {
+  with_sample("up", "a\n", () => {
+    outcome = gate("up --expect={each(sample_fingerprint[..63], "", "none")}")
+    expect outcome is CommandResult { exit_code: 2, stdout: "", .. }
+    expect outcome.stderr.contains("--expect")
   })
 }
 
@@ -148,7 +187,7 @@ test "wherever the disk stops answering, the run ends a second after its budget"
   with_upload(() => {
     path = each("up", "up/a", "up/a/b", "up/c")
     main_host().edit_disk(disk => { expect disk.stall(path) })
-    options = each("", " --fingerprint")
+    options = each("", " --fingerprint", " --expect {small_fingerprint}")
     process = start_command("up --max-time 5s --install-at /opt/chat{options}")
 
     _ = tasks.sleep(5999ms)

@@ -2,9 +2,10 @@
 import file_details
 import io
 import system { Disks, FakeDisk }
+import tasks
 import unix { FakeWatch }
 import ./budgets { Budgets }
-import ./fingerprints { Request }
+import ./fingerprints { Fingerprint, Request }
 import ./inspection { Inspection, Policy }
 import ./samples
 import ./verdicts { Reason }
@@ -150,4 +151,66 @@ test "a name that's swapped just before any lookup is never read outside, or fin
   }
 
   if turn == 299 { expect not Fs.was_swapped() }  // So no lookup was left out.
+}
+
+fn expecting(expected: Fingerprint) -> Policy {
+  Policy { ..policy(), request: Request { max_bytes: 99, expected } }
+}
+
+fn approved() -> Fingerprint {
+  inspection.inspect("up", policy()).fingerprint else panic("it's whole and still")
+}
+
+test "a match removes no reason, and a mismatch adds one" {
+  make_upload()
+  file_details.chmod("up/d", 0o666)
+  limits = expecting(approved())
+  expect outcome(limits) == ([:unusual_mode], true)
+
+  Fs.write_file("up/a/b", "TEXT")
+  expect outcome(limits) == ([:unusual_mode, :unexpected], true)
+
+  FileInfo.has_writer_in.answer_next(:yes)
+  expect outcome(limits) == ([:unusual_mode, :open_for_writing], false)
+}
+
+type Edit =
+  | rewrite
+  | lengthen
+  | rename
+  | move
+  | add_file
+  | add_folder
+  | remove
+  | chmod
+  | chmod_top
+  | retarget
+  | link_to_file
+
+test "no edit between moderation and installation is accepted" {
+  make_upload()
+  file_details.make_symlink("a/b", "up/e")
+  limits = expecting(approved())
+  match each(Edit.all) {
+    :rewrite => Fs.write_file("up/d", "tExt")
+    :lengthen => io.open_to_write("up/d").resize(5)
+    :rename => io.rename("up/d", "up/D")
+    :move => io.rename("up/d", "up/a/d")
+    :add_file => Fs.write_file("up/f", "")
+    :add_folder => io.make_folders("up/f")
+    :remove => io.remove("up/a/c")
+    :chmod => file_details.chmod("up/d", 0o744)
+    :chmod_top => file_details.chmod("up", 0o1755)
+    :retarget => {
+      io.remove("up/e")
+      file_details.make_symlink("a/c", "up/e")
+    }
+    :link_to_file => {
+      io.remove("up/e")
+      Fs.write_file("up/e", "a/b")
+    }
+  }
+
+  _ = tasks.sleep(10ms)
+  expect outcome(limits).0.has(:unexpected)
 }

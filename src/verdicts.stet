@@ -10,6 +10,7 @@ pub table Verdict | exit_code: u8 {
 
 // A report lists its reasons in this order.
 pub table Reason      | rejects: Bool | allows_fingerprint: Bool | title: Str {
+  unexpected          | true          | true                     | "not the expected upload"
   escaping_link       | true          | false                    | "link leaves the add-on"
   special_file        | true          | false                    | "special file"
   set_id              | true          | false                    | "setuid or setgid file"

@@ -2,6 +2,7 @@ import ./trees { top }
 
 test "the reasons that reject are those in README.md" {
   expect Reason.all.filter(reason => decide([Finding { reason, at: top }]) is :reject) == [
+    :unexpected,
     :escaping_link,
     :special_file,
     :set_id,
@@ -14,5 +15,5 @@ test "the reasons that reject are those in README.md" {
 
 test "the reasons that leave an upload its fingerprint are those in README.md" {
   expect Reason.all.filter(reason => allow_fingerprint([Finding { reason, at: top }]))
-    == [:unusual_mode, :open_acl, :sparse_total, :broken_link, :looping_link]
+    == [:unexpected, :unusual_mode, :open_acl, :sparse_total, :broken_link, :looping_link]
 }
