@@ -1,13 +1,15 @@
 #!/usr/bin/env python3
 """Runs the costliest uploads that the default budgets allow, and some that they don't."""
+import hashlib
 import os
 import shutil
 import time
 
-from gate import expect, inspect
+from gate import expect, inspect, write
 
 MAX_ENTRIES = 50_000
 MAX_DEPTH = 32
+MAX_BYTES = 1 << 30
 
 
 def timed(upload, *options):
@@ -74,3 +76,40 @@ os.mkdir("wide")
 for number in range(count):
     os.mknod(f"wide/{number}")
 expect(timed("wide"), "accept")
+
+
+def fingerprint_of_zeros(names, size):
+    """The last line for an upload whose files each hold `size` zeros."""
+    contents = hashlib.sha256()
+    for at in range(0, size, 1 << 20):
+        contents.update(bytes(min(1 << 20, size - at)))
+    records = "".join(f"f 0000 {name}\0{contents.hexdigest()}\0" for name in sorted(names))
+    return "fingerprint: " + hashlib.sha256(f"d 0100 .\0\0{records}".encode()).hexdigest()
+
+
+# The byte budget is spread over every entry, and then all in one file.
+names = os.listdir("wide")
+for name in names:
+    os.truncate(f"wide/{name}", MAX_BYTES // count)
+report = timed("wide", "--fingerprint", "--max-holes", "1G")
+expect(report, "accept", fingerprint_of_zeros(names, MAX_BYTES // count))
+
+write("large/file", "")
+os.truncate("large/file", MAX_BYTES)
+reading = ["large", "--fingerprint", "--max-holes", "1T"]
+expect(timed(*reading), "accept", fingerprint_of_zeros(["file"], MAX_BYTES))
+
+os.truncate("large/file", MAX_BYTES + 1)
+exhausted = f'review: byte budget exhausted: "." (the limit is {MAX_BYTES})'
+expect(timed(*reading), "review", exhausted, "fingerprint: none")
+
+# A run that had to be ended from outside wouldn't report the mode.
+os.truncate("large/file", 1 << 40)
+os.chmod("large/file", 0o666)
+expect(
+    timed(*reading, "--max-bytes", "1T", "--max-time", "1s"),
+    "review",
+    'review: time budget exhausted: "." (the limit is 1s)',
+    'review: unusual mode: "file" (mode 0666)',
+    "fingerprint: none",
+)
