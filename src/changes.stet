@@ -31,6 +31,7 @@ spec fn is_untouched(first: Metadata, look: Look, started: FileTime) -> Bool {
 // start of the walk until the start of this call.
 pub fn recheck(upload: Upload, tree: Tree, started: FileTime, deadline: Deadline) -> Finding? {
   claim if succeeds { Deadline.check never failed }
+  claim if succeeds and result is some(found) { not found.reason.allows_fingerprint }
   claim if succeeds and result is none {
     every node in tree.nodes {
       any look_again(_, again, _) returned look {

@@ -3,7 +3,7 @@ import codec
 import io { Folder }
 import sha256 { Sha256 }
 import system { FileKind }
-import ./budgets { Deadline, OutOfTime }
+import ./budgets { Deadline, OutOfTime, had_time }
 import ./handles { Upload }
 import ./trees { Entry, Node, Tree, top }
 import ./verdicts { Finding }
@@ -25,8 +25,14 @@ pub Fingerprint is Shown, FromText {
 // What a run that asks for a fingerprint sets.
 pub data Request { max_bytes: Int, expected: Fingerprint? = none }
 
+pub spec fn bytes_in(nodes: [Node]) -> Int {
+  nodes.sum(node => if node.entry.metadata.kind is :file { node.entry.metadata.size } else { 0 })
+}
+
 // Holes count, and so does each name of a file, since they all have to be hashed.
 pub fn check_size(tree: Tree, max_bytes: Int) -> Finding? {
+  claim (result is none) == (bytes_in(tree.nodes) <= max_bytes)
+
   // This is an i128 because a few files' sizes can add up to more than an Int holds.
   var total: i128 = 0
   for node in tree.nodes {
@@ -47,6 +53,15 @@ const chunk_size = 1 << 16
 // with a finding at the first entry that can't be read. It doesn't notice every change, so the
 // result only counts once the upload has had its second look.
 pub fn read(upload: Upload, tree: Tree, deadline: Deadline) -> Fingerprint {
+  claim if succeeds { Deadline.check never failed }
+  claim if fails Finding(found) { not found.reason.allows_fingerprint }
+  claim before value_of {
+    after value_of returned _ { had_time(deadline) }
+  }
+
+  claim before hash_file(_, entry, _) { entry.metadata.kind is :file }
+  claim never uses Disk.read_at except [hash_file]
+
   var records = Sha256(), folders = List<Folder>()
   for id, node in tree.nodes {
     deadline.check()
@@ -94,6 +109,14 @@ fn value_of(
 
 // Stops at the size that the walk saw, so a file that grows can't outrun the byte budget.
 fn hash_file(parent: Folder, entry: Entry, deadline: Deadline) -> Text {
+  claim before handles.read_chunk(_, at, count) {
+    handles.open_file(_, entry) returned _ and count <= 65_536 and at + count <= entry.metadata.size
+  }
+
+  claim before handles.read_chunk {
+    after handles.read_chunk returned _ { had_time(deadline) }
+  }
+
   file = handles.open_file(parent, entry)
   size = entry.metadata.size
   var contents = Sha256()

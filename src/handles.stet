@@ -76,8 +76,12 @@ pub fn open_folder(parent: Folder, entry: Entry) -> Folder {
 
 // Opens a regular file that was examined. The library refuses a link, a pipe or a device.
 pub fn open_file(parent: Folder, entry: Entry) -> io.File {
+  claim if succeeds {
+    last file_metadata returned opened and is_same(opened, entry.metadata)
+  }
+
   file = parent.open(system.decode_file_name(entry.name))
-  if not file_details.metadata_of(file).is_same_file(entry.metadata) { fail file.error(:changed) }
+  if not file_metadata(file).is_same_file(entry.metadata) { fail file.error(:changed) }
   file
 }
 
@@ -91,6 +95,8 @@ pub fn metadata_at(path: Path) -> Metadata {
 }
 
 pub fn metadata_of(folder: Folder) -> Metadata { file_details.metadata_of(folder) }
+
+fn file_metadata(file: io.File) -> Metadata { file_details.metadata_of(file) }
 
 pub fn metadata_in(folder: Folder, name: [u8]) -> Metadata {
   text = system.decode_file_name(name)

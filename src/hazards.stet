@@ -3,7 +3,7 @@ import system { FileKind }
 import unix { Metadata }
 import ./acls
 import ./trees { Entry, Id, Node, Tree, top }
-import ./verdicts { Finding }
+import ./verdicts { Finding, has_no_mismatch }
 
 const set_id_bits = 0o6000
 const sticky_bit = 0o1000
@@ -37,6 +37,7 @@ spec fn names_of(nodes: [Node], device: Int, inode: Int) -> Int {
 // `max_holes` is how many bytes may be missing from the disk, which a plain copy would fill in.
 pub fn find(tree: Tree, max_holes: Int) -> List<Finding> {
   claim if result.is_empty() { has_no_hazard(tree, max_holes) }
+  claim has_no_mismatch(result)
 
   var findings = List<Finding>()
   for id, node in tree.nodes { findings.append(find_in_entry(node.entry, id, max_holes)) }
@@ -144,6 +145,8 @@ pub fn allow_for_change(findings: [Finding]) -> List<Finding> {
     result[at] == finding
       or (finding.reason is :outside_hard_link and findings.any(other => other.reason is :changed))
   }
+
+  claim has_no_mismatch(result) == has_no_mismatch(findings)
 
   has_changed = findings.any(finding => finding.reason is :changed)
   findings.map(finding => {

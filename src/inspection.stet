@@ -22,6 +22,12 @@ pub data Policy {
 
 pub data Inspection { tree: Tree, findings: List<Finding>, fingerprint: Fingerprint? }
 
+spec fn held_still(tree: Tree) -> Bool {
+  watching.start returned :watched(_)
+    and (any changes.recheck(_, rechecked, _, _) returned none { identical(rechecked, tree) })
+    and after changes.recheck returned _ { handles.first_change returned none }
+}
+
 // Fails only if the upload's own folder can't be read.
 pub fn inspect(path: Path, policy: Policy) -> Inspection {
   claim if succeeds { walking.is_within(result.tree, policy.budgets) }
@@ -44,6 +50,47 @@ pub fn inspect(path: Path, policy: Policy) -> Inspection {
   // Names that were counted while the upload changed are no evidence of one outside.
   claim if succeeds and result.findings.any(finding => finding.reason is :changed) {
     result.findings.all(finding => finding.reason is not :outside_hard_link)
+  }
+
+  // With an expected fingerprint, no other upload is accepted, and only another is charged with it.
+  claim if succeeds and result.findings.is_empty() and policy.request?.expected is some(expected) {
+    result.fingerprint == expected
+  }
+
+  claim if succeeds {
+    result.findings.any(finding => finding.reason is :unexpected)
+      == (result.fingerprint is some(actual)
+        and policy.request?.expected is some(expected)
+        and actual != expected)
+  }
+
+  // A fingerprint that was asked for is missing just when a reason says why.
+  claim if succeeds and policy.request is not none {
+    (result.fingerprint is not none)
+      == result.findings.all(finding => finding.reason.allows_fingerprint)
+  }
+
+  // It was read from the whole tree, in time, and before a second look that found no change.
+  claim if succeeds and result.fingerprint is not none { walking.is_fully_listed(result.tree) }
+  claim if succeeds and result.fingerprint is not none { Deadline.check never failed }
+  claim if succeeds and result.fingerprint is some(given) {
+    any fingerprints.read(_, hashed, _) returned answer {
+      identical(hashed, result.tree) and answer == given
+    }
+  }
+
+  claim if succeeds and result.fingerprint is not none { held_still(result.tree) }
+  claim before fingerprints.read { changes.recheck never called }
+
+  // Contents are only read on request, within the byte budget, and with no reason to reject.
+  claim never uses Disk.read_at except [fingerprints.read]
+  claim fingerprints.read.calls.size <= 1
+  claim before fingerprints.read(_, hashed, _) {
+    policy.request is some(request) and fingerprints.bytes_in(hashed.nodes) <= request.max_bytes
+  }
+
+  claim before fingerprints.read {
+    any links.judge(_, _, _, found) returned _ { found.all(finding => not finding.reason.rejects) }
   }
 
   // Stamps are compared with a time from before the upload was first looked at.
@@ -86,6 +133,8 @@ pub fn inspect(path: Path, policy: Policy) -> Inspection {
     is_late = true
   }
 
+  prove if not is_late and verdicts.allow_fingerprint(findings) { walking.is_fully_listed(tree) }
+
   // This is quick, so it's done even when time has run out: padding shouldn't hide what was seen.
   findings.append(hazards.find(tree, policy.max_holes))
   if policy.request is some(request)
@@ -117,6 +166,7 @@ pub fn inspect(path: Path, policy: Policy) -> Inspection {
     is_late = true
   }
 
+  prove if fingerprint is not none and not is_late { walking.is_fully_listed(tree) }
   if is_late {
     findings.push(Finding { reason: :out_of_time, at: top, detail: "the limit is {time}" })
   }
@@ -141,6 +191,7 @@ pub fn inspect(path: Path, policy: Policy) -> Inspection {
     findings.push(found)
   }
 
+  prove verdicts.has_no_mismatch(findings)
   if not verdicts.allow_fingerprint(findings) { fingerprint = none }
   if fingerprint is some(actual)
       and policy.request?.expected is some(expected)

@@ -4,13 +4,15 @@ import ./install { InstallFolder }
 import ./lookup
 import ./resolving { Resolver, Route, is_right, max_hops }
 import ./trees { Id, Tree }
-import ./verdicts { Finding, Reason }
+import ./verdicts { Finding, Reason, has_no_mismatch }
 
 // Reading the clock costs more than following a name.
 const polls_per_check = 4096
 
 pub fn judge(tree: Tree, install: InstallFolder, deadline: Deadline, edit findings: List<Finding>) {
   claim findings.size >= old findings.size
+  claim every finding in old findings { findings.has(finding) }
+  claim if has_no_mismatch(old findings) { has_no_mismatch(findings) }
   claim if succeeds { Deadline.check never failed }
   claim if succeeds and findings.is_empty() { lookup.every_link_stays_inside(tree, install) }
 

@@ -96,6 +96,11 @@ fn report_usage(error: cli.Error) -> u8 {
 
 fn run(options: Options) -> u8 {
   claim if succeeds and result == 0 { was_accepted() }
+  claim if succeeds and result == 0 and options.expected is some(expected) {
+    any inspection.inspect(_, _) returned found { found.fingerprint == expected }
+  }
+
+  claim before fingerprints.read { options.fingerprint or options.expected is not none }
 
   (_, outcome) = tasks.race(
     () => watchdog.wait_out(options.max_time, options.wants_fingerprint()),

@@ -48,6 +48,8 @@ pub fn render_abandoned(budget: Duration, wants_fingerprint: Bool) -> Text {
 
 // Ends every report of a run that was asked for a fingerprint.
 pub fn fingerprint_line(fingerprint: Fingerprint?) -> Text {
+  claim has_lines(result, 1)
+
   "fingerprint: {fingerprint?.text() else "none"}\n"
 }
 

@@ -44,6 +44,11 @@ pub data Finding {
   via: List<Id> = [],  // for a link, the first few others that it passes through
 }
 
+// Only the comparison of two fingerprints may find a mismatch.
+pub spec fn has_no_mismatch(findings: [Finding]) -> Bool {
+  findings.all(finding => finding.reason is not :unexpected)
+}
+
 pub fn decide(findings: [Finding]) -> Verdict {
   claim (result is :accept) == findings.is_empty()
   claim (result is :reject) == findings.any(finding => finding.reason.rejects)

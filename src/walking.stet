@@ -39,6 +39,10 @@ pub spec fn has_every_acl(tree: Tree) -> Bool {
   }
 }
 
+spec fn all_rule_out_fingerprint(findings: [Finding]) -> Bool {
+  findings.all(finding => not finding.reason.allows_fingerprint)
+}
+
 spec fn Walk.keeps_to_budgets(self, tree: Tree) -> Bool {
   waiting = @visits.sum(visit => visit.names.size)
   is_within(tree, @budgets)
@@ -72,6 +76,7 @@ pub fn walk(
   claim is_within(tree, budgets)
   claim if succeeds { Deadline.check never failed }
   claim if succeeds and findings.is_empty() { is_fully_listed(tree) and has_every_acl(tree) }
+  claim if (old findings).is_empty() { all_rule_out_fingerprint(findings) }
   claim before Walk.advance {
     after Walk.advance returned _ { had_time(deadline) }
   }
@@ -98,6 +103,7 @@ fn Walk.advance(edit self, edit tree: Tree, edit findings: List<Finding>) {
   proved require @keeps_to_budgets(tree) and if findings.is_empty() { @leaves_nothing_out(tree) }
   claim @budgets == old @budgets and @keeps_to_budgets(tree)
   claim if succeeds and findings.is_empty() { @leaves_nothing_out(tree) }
+  claim if all_rule_out_fingerprint(old findings) { all_rule_out_fingerprint(findings) }
 
   edit visit = @visits[@visits.size - 1]
   name = visit.names.pop() else {

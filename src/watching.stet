@@ -48,6 +48,7 @@ pub fn start(upload: Upload, budgets: Budgets, deadline: Deadline) -> Coverage {
 
 pub fn Coverage.objection(self, tree: Tree) -> Finding? {
   claim if result is none { self is :watched(_) and handles.first_change returned none }
+  claim if result is some(found) { not found.reason.allows_fingerprint }
 
   match self {
     :watched(watches) => watches.first_change(tree) catch cause { unwatched(cause) }
