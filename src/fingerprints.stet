@@ -60,7 +60,7 @@ pub fn read(upload: Upload, tree: Tree, deadline: Deadline) -> Fingerprint {
   }
 
   claim before hash_file(_, entry, _) { entry.metadata.kind is :file }
-  claim never uses Disk.read_at except [hash_file]
+  claim never uses Fs.read except [hash_file]
 
   var records = Sha256(), folders = List<Folder>()
   for id, node in tree.nodes {
@@ -109,6 +109,7 @@ fn value_of(
 
 // Stops at the size that the walk saw, so a file that grows can't outrun the byte budget.
 fn hash_file(parent: Folder, entry: Entry, deadline: Deadline) -> Text {
+  claim never uses Fs.read except [handles.read_chunk]
   claim before handles.read_chunk(_, at, count) {
     handles.open_file(_, entry) returned _ and count <= 65_536 and at + count <= entry.metadata.size
   }

@@ -83,7 +83,7 @@ pub fn inspect(path: Path, policy: Policy) -> Inspection {
   claim before fingerprints.read { changes.recheck never called }
 
   // Contents are only read on request, within the byte budget, and with no reason to reject.
-  claim never uses Disk.read_at except [fingerprints.read]
+  claim never uses Fs.read except [fingerprints.read]
   claim fingerprints.read.calls.size <= 1
   claim before fingerprints.read(_, hashed, _) {
     policy.request is some(request) and fingerprints.bytes_in(hashed.nodes) <= request.max_bytes
