@@ -1,7 +1,8 @@
 # addon-gate
 
 Inspects an unpacked add-on in its holding folder, and answers accept, review or reject, with one
-small example for each reason. It runs on Linux, reads no file's contents, and writes no file.
+small example for each reason. It runs on Linux and writes no file. It only reads files' contents
+if it's asked for a fingerprint.
 
     stet build    # writes tmp/main
 
@@ -28,10 +29,13 @@ it has to be given alone.
 | `--max-entries N` | 50000 | how many files, folders and links there may be |
 | `--max-time TIME` | 30s | how long the inspection may take |
 | `--max-holes SIZE` | 256M | how many bytes of holes sparse files may have |
+| `--fingerprint` | | read the files' contents too, and print the upload's fingerprint |
+| `--expect HEX` | | the same, and reject an upload that has another. HEX is 64 hex digits, in either case |
+| `--max-bytes SIZE` | 1G | how many bytes may be read for a fingerprint. It needs one of those two |
 
 | Verdict | Reasons |
 |-|-|
-| reject | A link that leaves the add-on. A pipe, socket or device. A file that's setuid or setgid, or has capabilities. An enormous sparse file. A hard link to something outside. A mounted folder. |
+| reject | Not the expected upload. A link that leaves the add-on. A pipe, socket or device. A file that's setuid or setgid, or has capabilities. An enormous sparse file. A hard link to something outside. A mounted folder. |
 | review | An exhausted budget. A change during inspection, or a file that's still open for writing. Something that couldn't be examined or watched. A world-writable or sticky entry, or a setuid or setgid folder. An ACL that lets others write. Sparse files that are enormous together. A link that leads nowhere or loops. A symbolic or hard link that depends on a part that wasn't seen. |
 
 A name that comes or goes during the walk can't be told from one outside. So a report that says
@@ -46,9 +50,62 @@ given one to read.
 
 The costliest trees tried within the default budgets took about 16 seconds and 280 MB.
 
+## From moderation to installation
+A fingerprint ties a verdict to what gets installed. With `--fingerprint` or `--expect`, every report
+ends with one more line. The moderator keeps it with the approval:
+
+    mkdir -p tmp/notes/lib
+    echo a > tmp/notes/lib/a.txt; echo hello > tmp/notes/lib.txt; touch tmp/notes/Z
+    tmp/main tmp/notes --install-at /opt/app/addons/notes --fingerprint
+
+That prints:
+
+    accept
+    fingerprint: 48519de0c844db7ea845ef698189c5373e8ccec519202afb722ae6492039c939
+
+Days later, the installer copies the upload to where nobody else can write, checks **that copy**,
+and installs it if the exit code is 0:
+
+    approved=48519de0c844db7ea845ef698189c5373e8ccec519202afb722ae6492039c939
+    cp -a tmp/notes tmp/staged
+    tmp/main tmp/staged --install-at /opt/app/addons/notes --expect "$approved"
+
+If it isn't what the moderator read, the verdict is reject, the first reason is
+`not the expected upload`, and the last line has the fingerprint that it has now.
+
+**Exit code 3 doesn't mean a match.** A match removes no reason, so an upload that was approved by
+hand gets a review again. But so does one that has no fingerprint, whatever is in it. For an upload
+that was approved by hand, **the installer must compare the last line**, and `none` must never be
+kept as an approved fingerprint:
+
+    last=$(tmp/main tmp/staged --install-at /opt/app/addons/notes --expect "$approved" | tail -n 1)
+    [ "$last" = "fingerprint: $approved" ] && echo "it's the approved upload"
+
+**When there's none.** An upload only has a fingerprint if it was seen and read whole within every
+budget, was watched, didn't change, had no file open for writing, and has no reason to reject but a
+mismatch. Otherwise the line is `fingerprint: none`, and a reason says why. These reviews do get one:
+an unusual mode, an ACL that lets others write, sparse files that are enormous together, and a link
+that leads nowhere or loops.
+
+**Budgets.** Reading counts toward `--max-time`. `--max-bytes` limits the sum of the files' sizes,
+with holes, counting each name. Over it, or once there's a reason to reject, no contents are read.
+Reading 1G took about a second, and no more memory than an empty file.
+
+**What it is.** It's the SHA-256 of a record for the upload's own folder and one for each entry, depth
+first, with a folder's names in byte order. A record is `KIND MODE PATH`, a zero byte, VALUE and
+another zero byte.
+- KIND is `d` for a folder, `f` for a file and `l` for a symbolic link.
+- MODE is four octal digits, keeping only the bits 7102, so that the usual umasks don't matter.
+- PATH is the whole path in raw bytes, or `.` for the upload's own folder.
+- VALUE is empty for a folder, the SHA-256 of a file's contents in lowercase hex, or a link's target.
+
+Times, owners, ACLs, the upload's own name and which names share a file don't count, so a faithful
+copy matches. Nor does `--install-at`. So a match doesn't show that an ACL is the one that was
+approved by hand.
+
 ## Running it well
 - **A verdict is about the upload as it was.** Nobody untrusted should be able to write to it between
-  unpacking and installation.
+  its last inspection and installation, or while a moderator reads it.
 - **Keep the holding folder, and every folder above it, closed to members.**
 - **Uploads inherit a default ACL from the holding folder.** If that lets others write, every upload
   goes to review.
@@ -88,7 +145,18 @@ The inspector reads the upload into a tree in memory, and judges that. It's **pr
   drops no finding, alters no other kind, and alters none unless there was a change.
 - A report has one line for the verdict and one for each reason found, all in printable ASCII,
   whatever names and targets hold. That assumes that the inspector's own words in brackets are
-  printable. A path or a target is shown in at most 327 bytes.
+  printable. A path or a target is shown in at most 327 bytes. A fingerprint takes one printable line.
+- Once the options give an expected fingerprint, the exit code is only 0 if the inspection gave that
+  one. A mismatch is found exactly when it gave a different one.
+- If there's a fingerprint, it's the one that was read from the judged tree, every folder in that is
+  marked as fully listed, and no check of the time failed. Watching was set up before the walk, the
+  second look came after the reading and found nothing, and the watches then gave no change.
+- A fingerprint that was asked for is missing exactly when a reason that rules one out was found.
+- Contents are only read if a fingerprint was asked for, in one pass, and only if the files' sizes are
+  within the byte budget and no reason to reject has been found.
+- Only an entry that was seen to be a regular file is read, once it has been opened with the device
+  and inode that it had. A read asks for at most 64 KB, and for nothing past the size that was seen.
+  A check of the time has to pass between any two entries, and any two reads of a file.
 - The program only reads the disk.
 
 These are **only tested**:
@@ -109,11 +177,18 @@ These are **only tested**:
   that's stuck in one call ends a second after it.
 - Mounts, bind mounts, denied permissions and writers that Linux won't tell about, on the simulated
   disk alone.
+- That a fingerprint is the hash described above, on examples and against a plain model on 60 random
+  uploads, and that edits change it.
+- Which reasons rule out a fingerprint, how the options are read, and that every report has the last
+  line, even a stuck run's.
+- That a change during reading is noticed, and that nothing is read through a link. Changes, swaps and
+  failures are tried at each call to the simulated disk. On a real one, a file is written through a
+  mapping, cut, grown and swapped for a pipe in the middle of the reading.
 - That each example is the smallest, and names at most three other links.
 
 ## Limits
 Inspection runs from when the watches are set until the second look begins, which is about the last
-quarter of a run. Most changes before and after that are noticed too, but these **can be missed**:
+quarter of a run that reads no contents. Most changes before and after that are noticed too, but these **can be missed**:
 - At the start of a run, a write through a memory mapping that's closed before its watch is set.
   Watching 24,000 folders takes about half a second.
 - At the end, after an entry's second look, a write through a new mapping that stays open, or a hard
