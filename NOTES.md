@@ -1,9 +1,10 @@
 # Notes
 
 ## Open questions
-- **Does an upload get a fingerprint if only an ACL couldn't be read or understood?** Here it
-  doesn't. ACLs aren't part of a fingerprint, but the report says `couldn't be examined`, which is
-  taken to mean that the upload wasn't seen whole.
+- **Should `--approved` stand for an ACL that lets others write?** Here it doesn't, though it stands
+  for every other reason to review an upload that has a fingerprint. Rule 9 forbids it, and ACLs
+  aren't in a fingerprint, so the ACL could have been added after the moderator looked. That line
+  stays `review:`, any others say `approved:`, and the exit code is 3.
 
 ## Rules that must always hold
 1. An upload that exhausts a budget, or that couldn't be seen whole, is never accepted.
@@ -19,10 +20,11 @@
 8. Whatever an upload is named, it only gets exit code 0 by being inspected and accepted.
 9. An upload with an ACL that lets others write, as README.md defines it, is never accepted.
 10. No report says both `changed during inspection` and `hard link to something outside`.
-11. With `--expect`, an upload is only accepted if it has that fingerprint.
+11. With `--expect` or `--approved`, an upload is only accepted if it has that fingerprint.
 12. A fingerprint is only given for a whole upload that held still while it was judged and read.
 13. Reading keeps to the budgets, and never reads a special file or through a link.
-14. Without `--fingerprint` or `--expect`, no contents are read.
+14. Without `--fingerprint`, `--expect` or `--approved`, no contents are read.
+15. Without `--approved`, an upload with any reason against it is never accepted.
 
 ## Other rules
 - An upload may use all of its depth and entry budgets. Only needing more exhausts them. Its own
@@ -57,6 +59,9 @@
 - Owners, and extended attributes other than capabilities and POSIX ACLs, aren't judged.
 - An entry counts once for its ACLs that let others write, and once for those that can't be read or
   understood, which are `couldn't be examined`. A disk that keeps no ACLs is no objection.
+- Whatever is reported as `couldn't be examined` rules out a fingerprint, even if it's only an ACL.
+- A privileged mode, in rule 5, is a file's setuid or setgid bit, or its capabilities. On a folder
+  those bits are an unusual mode, which can be approved.
 - A reason's example is its shallowest, and then the one with the shortest name and target. It shows
   up to three links on the way, 40 bytes from each end of a long path, and `\xNN` for any byte that
   isn't printable ASCII.
