@@ -25,16 +25,16 @@ spec fn count_found(reasons: [Reason], findings: [Finding]) -> Int {
 }
 
 // The verdict, and then a line for each reason, with its smallest example.
-pub fn render(tree: Tree, findings: [Finding]) -> Text {
+pub fn render(tree: Tree, findings: [Finding], is_approved: Bool = false) -> Text {
   claim if are_printable(findings) { has_lines(result, 1 + count_found(Reason.all, findings)) }
 
-  var report = "{verdicts.decide(findings).name}\n"
+  var report = "{verdicts.decide(findings, is_approved).name}\n"
   for at, reason in Reason.all {
     invariant if are_printable(findings) {
       has_lines(report, 1 + count_found(Reason.all[..at], findings))
     }
 
-    report.add(line_for(tree, findings, reason))
+    report.add(line_for(tree, findings, reason, is_approved))
   }
 
   report
@@ -54,13 +54,15 @@ pub fn fingerprint_line(fingerprint: Fingerprint?) -> Text {
 }
 
 // It's empty if nothing was found for that reason.
-fn line_for(tree: Tree, findings: [Finding], reason: Reason) -> Text {
+fn line_for(tree: Tree, findings: [Finding], reason: Reason, is_approved: Bool) -> Text {
   claim if are_printable(findings) { has_lines(result, count_found([reason], findings)) }
 
   found = findings.filter(finding => finding.reason == reason)
   smallest = found.min_by(finding => example_size(tree, finding)) else return ""
   others = if found.size > 1 { ", and {found.size - 1} more" } else { "" }
-  "  {verdicts.decide(found).name}: {reason.title}: {example(tree, smallest)}{others}\n"
+  verdict = verdicts.decide(found, is_approved)
+  label = if verdict is :accept { "approved" } else { verdict.name }
+  "  {label}: {reason.title}: {example(tree, smallest)}{others}\n"
 }
 
 fn example_size(tree: Tree, finding: Finding) -> (Int, Int) {

@@ -17,6 +17,23 @@ test "the worst reason decides, and each has its smallest example" {
   ]
 }
 
+test "approved reasons keep their order and examples, and hide no other" {
+  tree = tree_of([file("long"), file("ab")])
+  var findings: List<Finding> = [
+    Finding { reason: :sparse_total, at: top, detail: "why" },
+    Finding { reason: :unusual_mode, at: 1 },
+    Finding { reason: :unusual_mode, at: 2 },
+  ]
+
+  mode = `  approved: unusual mode: "ab", and 1 more`
+  holes = `  approved: sparse files that are enormous together: "." (why)`
+  expect render(tree, findings, is_approved: true).lines() == ["accept", mode, holes]
+
+  findings.push(Finding { reason: :open_acl, at: 1 })
+  expect render(tree, findings, is_approved: true).lines()
+    == ["review", mode, `  review: ACL lets others write: "long"`, holes]
+}
+
 test "a name is escaped, and a long one is shortened" {
   expect quote([0x1b, '\n', '"', '\\', 0xff, 'a']) == `"\x1b\x0a\"\\\xffa"`
 

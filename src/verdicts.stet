@@ -49,12 +49,23 @@ pub spec fn has_no_mismatch(findings: [Finding]) -> Bool {
   findings.all(finding => finding.reason is not :unexpected)
 }
 
-pub fn decide(findings: [Finding]) -> Verdict {
-  claim (result is :accept) == findings.is_empty()
-  claim (result is :reject) == findings.any(finding => finding.reason.rejects)
-  claim (result.exit_code == 0) == findings.is_empty()
+// An open ACL can't be. It isn't in the fingerprint, so it may have come after the moderator
+// looked.
+pub fn Reason.can_be_approved(self) -> Bool {
+  self is :unusual_mode | :sparse_total | :broken_link | :looping_link
+}
 
-  if findings.is_empty() { return :accept }
+// `is_approved` is whether the upload has the fingerprint that a moderator approved by hand.
+pub fn decide(findings: [Finding], is_approved: Bool = false) -> Verdict {
+  claim if not is_approved { (result is :accept) == findings.is_empty() }
+  claim if is_approved {
+    (result is :accept) == findings.all(finding => finding.reason.can_be_approved())
+  }
+
+  claim (result is :reject) == findings.any(finding => finding.reason.rejects)
+  claim (result.exit_code == 0) == (result is :accept)
+
+  if findings.all(finding => is_approved and finding.reason.can_be_approved()) { return :accept }
   if findings.any(finding => finding.reason.rejects) { :reject } else { :review }
 }
 
