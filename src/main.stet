@@ -30,16 +30,19 @@ data Options {
   max_holes: ByteCount = ByteCount { bytes: 256 << 20 },
   fingerprint: Bool,       // read the files' contents too, and print the upload's fingerprint
   expected: Fingerprint?,  // the same, and reject an upload that has another fingerprint
+  approved: Fingerprint?,  // in place of --expect, if a moderator approved that upload by hand
   max_bytes: ByteCount?,   // how many bytes may be read for a fingerprint (1G by default)
 }
-  where max_bytes is none or fingerprint or expected is not none,
-    "--max-bytes needs --fingerprint or --expect"
+  where max_bytes is none or fingerprint or expected is not none or approved is not none,
+    "--max-bytes needs --fingerprint, --expect or --approved",
+    expected is none or approved is none, "--approved can't be given with --expect"
 
 Options is cli.Cli {
   upload as "UPLOAD",
   install_at as "--install-at FOLDER",
   max_holes as "--max-holes SIZE",
   expected as "--expect HEX",
+  approved as "--approved HEX",
   max_bytes as "--max-bytes SIZE"
 }
 
@@ -51,10 +54,13 @@ ByteCount is Shown, FromText {
   fn read(text: Str) -> ByteCount? { ByteCount { bytes: try SizeBase.binary.parse_size(text) } }
 }
 
-fn Options.wants_fingerprint(self) -> Bool { @fingerprint or @expected is not none }
+// The fingerprint that the upload has to have.
+fn Options.required(self) -> Fingerprint? { @expected else @approved }
+
+fn Options.wants_fingerprint(self) -> Bool { @fingerprint or @required() is not none }
 
 fn Options.policy(self) -> Policy {
-  request = Request { max_bytes: @max_bytes?.bytes else default_max_bytes, expected: @expected }
+  request = Request { max_bytes: @max_bytes?.bytes else default_max_bytes, expected: @required() }
   Policy {
     install: @install_at,
     budgets: Budgets { depth: @max_depth, entries: @max_entries, time: @max_time },
@@ -67,13 +73,23 @@ spec fn was_accepted() -> Bool {
   any inspection.inspect(_, _) returned found { found.findings.is_empty() }
 }
 
+spec fn was_approved(options: Options) -> Bool {
+  options.approved is some(approved) and any inspection.inspect(_, _) returned found {
+    found.fingerprint == approved
+      and found.findings.all(finding => finding.reason.can_be_approved())
+  }
+}
+
 // An inspection takes at least two arguments, so nobody is waiting for a verdict.
 spec fn has_one_argument() -> Bool {
   any Env.args returned arguments { arguments.size == 1 }
 }
 
 fn main() -> u8 {
-  claim if result == 0 { was_accepted() or has_one_argument() }
+  claim if result == 0 {
+    was_accepted() or has_one_argument() or any run(given) returned _ { was_approved(given) }
+  }
+
   claim before Exit.quit(code) { code == 3 }
 
   options = cli.read<Options>("addon-gate", prints_help: false) catch e { return report_usage(e) }
@@ -95,12 +111,18 @@ fn report_usage(error: cli.Error) -> u8 {
 }
 
 fn run(options: Options) -> u8 {
-  claim if succeeds and result == 0 { was_accepted() }
+  claim if succeeds and result == 0 { was_accepted() or was_approved(options) }
   claim if succeeds and result == 0 and options.expected is some(expected) {
     any inspection.inspect(_, _) returned found { found.fingerprint == expected }
   }
 
-  claim before fingerprints.read { options.fingerprint or options.expected is not none }
+  claim if succeeds and result == 0 and options.approved is some(approved) {
+    any inspection.inspect(_, _) returned found { found.fingerprint == approved }
+  }
+
+  claim before fingerprints.read {
+    options.fingerprint or options.expected is not none or options.approved is not none
+  }
 
   (_, outcome) = tasks.race(
     () => watchdog.wait_out(options.max_time, options.wants_fingerprint()),
@@ -109,8 +131,9 @@ fn run(options: Options) -> u8 {
   match outcome {
     :inspected(Inspection { tree, findings, fingerprint }) => {
       ending = if options.wants_fingerprint() { report.fingerprint_line(fingerprint) } else { "" }
-      io.write_stdout(report.render(tree, findings) + ending)
-      verdicts.decide(findings).exit_code
+      is_approved = fingerprint is not none and fingerprint == options.approved
+      io.write_stdout(report.render(tree, findings, is_approved) + ending)
+      verdicts.decide(findings, is_approved).exit_code
     }
     :failed(error) => fail error
   }

@@ -112,7 +112,7 @@ test "--max-bytes limits what's read for a fingerprint, and is a bad option with
     expect gate("up --fingerprint --max-bytes -1") is CommandResult { exit_code: 2, stdout: "", .. }
     expect gate("up --max-bytes 1G") == CommandResult {
       exit_code: 2,
-      stderr: "addon-gate: --max-bytes needs --fingerprint or --expect (see --help)\n",
+      stderr: "addon-gate: --max-bytes needs --fingerprint, --expect or --approved (see --help)\n",
     }
   })
 }
@@ -156,6 +156,96 @@ test "--expect takes nothing but 64 hex digits" with scenarios {
   })
 }
 
+const hi_fingerprint = "fc50aa2c64a86536ad2bf1201bac3ba7b38a776f6b3a5fc6a8ce49b8d3fcbe7b"
+
+// With "hi\n" as `text`, the upload has that fingerprint.
+fn with_script(text: Str, scene: fn()) {
+  scenarios.run(main, autostart: false, files: [("up/run", text.bytes)], scene)
+}
+
+test "--approved goes with --fingerprint and --max-bytes as --expect does" with scenarios {
+  with_script("hi\n", () => {
+    expect gate("up --approved {hi_fingerprint.upper_ascii()} --max-bytes 3")
+      == CommandResult { stdout: "accept\nfingerprint: {hi_fingerprint}\n" }
+    expect gate("up --approved {hi_fingerprint} --max-bytes 2") == CommandResult {
+      exit_code: 3,
+      stdout: "review\n  review: byte budget exhausted: \".\" (the limit is 2)\nfingerprint: none\n",
+    }
+
+    scenarios.write_file("up/run", "ho\n")
+    rewritten = "9e7f97f768d7a972b341888354619db80ebd9391a66029864dc2b636b9c3c0ca"
+    expect gate("up --approved {hi_fingerprint} --fingerprint") == CommandResult {
+      exit_code: 4,
+      stdout: "reject\n  reject: not the expected upload: \".\"\nfingerprint: {rewritten}\n",
+    }
+  })
+}
+
+test "--approved takes nothing but 64 hex digits, and doesn't go with --expect" with scenarios {
+  with_script("hi\n", () => {
+    for value in ["none", "", "{hi_fingerprint}0", "{hi_fingerprint} --expect {hi_fingerprint}"] {
+      outcome = gate("up --approved={value}")
+      expect outcome is CommandResult { exit_code: 2, stdout: "", .. }
+      expect outcome.stderr.contains("--approved")
+    }
+  })
+}
+
+const reviewed_fingerprint = "3bbc54ea7fd47a04e08d4a45e8bcd8364781b92bf0399f62a06986c35ea563ba"
+
+// The upload has two reasons to review and, with "hi\n" as `text`, that fingerprint.
+fn with_reviewed(text: Str, scene: fn()) {
+  with_script(text, () => {
+    main_host().edit_disk(disk => with Fs, Disk, FileInfo, FileControl = edit disk {
+      Fs.folders["up/cache"] = true
+      file_details.chmod("up/cache", 0o777)
+      file_details.make_symlink("cache/today", "up/log")
+    })
+
+    scene()
+  })
+}
+
+test "an approval stands for the reasons to review, which are still shown" with scenarios {
+  with_reviewed("hi\n", () => {
+    outcome = gate("up --approved {reviewed_fingerprint}")
+    expect outcome.exit_code == 0
+    expect outcome.stdout.lines() == [
+      "accept",
+      `  approved: unusual mode: "cache" (mode 0777)`,
+      `  approved: link to nothing: "log" -> "cache/today"`,
+      "fingerprint: {reviewed_fingerprint}",
+    ]
+
+    for options in ["", " --fingerprint", " --expect {reviewed_fingerprint}"] {
+      expect gate("up{options}").exit_code == 3
+    }
+  })
+}
+
+test "an approval stands for nothing in a rewritten upload" with scenarios {
+  with_reviewed("ho\n", () => {
+    outcome = gate("up --approved {reviewed_fingerprint}")
+    expect outcome.exit_code == 4
+    expect outcome.stdout.lines() == [
+      "reject",
+      `  reject: not the expected upload: "."`,
+      `  review: unusual mode: "cache" (mode 0777)`,
+      `  review: link to nothing: "log" -> "cache/today"`,
+      "fingerprint: c78f32bbb19e54c579f934a745572c7552594e8ef5e72dc966ebf4c1c3de2429",
+    ]
+  })
+}
+
+test "with no fingerprint, --approved answers exactly as --expect does" with scenarios {
+  with_reviewed("hi\n", () => {
+    limit = each("--max-bytes 2", "--max-entries 2", "--max-depth 0", "--max-time 0s")
+    outcome = gate("up {limit} --approved {reviewed_fingerprint}")
+    expect outcome.exit_code == 3
+    expect outcome == gate("up {limit} --expect {reviewed_fingerprint}")
+  })
+}
+
 // What a run has to print after its reasons, if it gives no fingerprint.
 fn ending_for(options: Str) -> Str {
   if options.is_empty() { "" } else { "fingerprint: none\n" }
@@ -187,7 +277,8 @@ test "wherever the disk stops answering, the run ends a second after its budget"
   with_upload(() => {
     path = each("up", "up/a", "up/a/b", "up/c")
     main_host().edit_disk(disk => { expect disk.stall(path) })
-    options = each("", " --fingerprint", " --expect {small_fingerprint}")
+    options =
+      each("", " --fingerprint", " --expect {small_fingerprint}", " --approved {small_fingerprint}")
     process = start_command("up --max-time 5s --install-at /opt/chat{options}")
 
     _ = tasks.sleep(5999ms)
@@ -249,6 +340,28 @@ test "an upload that changes before any call to the disk isn't accepted" with sc
     expect outcome.stdout.contains("changed during inspection") == (tampering is not none)
     if tampering is not none { expect outcome.stdout.ends_with(ending_for(options)) }
     expect not outcome.stdout.contains("setuid")
+  })
+}
+
+test "an approved upload that changes isn't accepted, even if the change leaves its fingerprint"
+    with scenarios {
+  with_reviewed("hi\n", () => {
+    (operation, began) = (each(1..=most_operations), Clock.monotonic())
+    (outcome, tampering) = sim.pause_at_file_operation(
+      operation,
+      1m,
+      () => gate("up --approved {reviewed_fingerprint}"),
+      _ => {
+        if Clock.monotonic() - began < 10ms { _ = tasks.sleep(10ms) }
+        main_host().edit_disk(disk => with Fs, Disk, FileInfo, FileControl = edit disk {
+          file_details.chmod("up/run", 0o664)
+        })
+      },
+    )
+
+    if operation == most_operations { expect tampering is none }  // So no call was left out.
+    expect outcome.exit_code == if tampering is none { 0 } else { 3 }
+    expect outcome.stdout.contains("approved:") == (tampering is none)
   })
 }
 
