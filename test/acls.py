@@ -63,3 +63,16 @@ set_acl("world/f", "u::rw-,u:33:rw-,g::rw-,m::rw-,o::rw-")
 expect(inspect("world"), "review", unusual_mode, 'review: ACL lets others write: "f"')
 set_acl("world/f", "u::rw-,u:33:r--,g::rw-,m::rw-,o::rw-")
 expect(inspect("world"), "review", unusual_mode)
+
+# An ACL that's added after moderation leaves the fingerprint as it was, so no approval covers one.
+write("approved/lib/f")
+os.chmod("approved/lib/f", 0o666)
+fingerprint = inspect("approved", "--fingerprint")[-1]
+installing = ["approved", "--approved", fingerprint.split()[1]]
+approved_mode = 'approved: unusual mode: "lib/f" (mode 0666)'
+for kind in ["access", "default"]:
+    set_acl("approved/lib", "u::rwx,u:33:rwx,g::r-x,m::rwx,o::r-x", [kind])
+    open_acl = 'review: ACL lets others write: "lib"'
+    expect(inspect(*installing), "review", approved_mode, open_acl, fingerprint)
+    os.removexattr("approved/lib", f"system.posix_acl_{kind}")
+    expect(inspect(*installing), "accept", approved_mode, fingerprint)

@@ -94,6 +94,14 @@ for name in names:
 report = timed("wide", "--fingerprint", "--max-holes", "1G")
 expect(report, "accept", fingerprint_of_zeros(names, MAX_BYTES // count))
 
+# An approval stands for a reason at every entry.
+for name in names:
+    os.chmod(f"wide/{name}", 0o666)
+fingerprint = inspect("wide", "--fingerprint", "--max-holes", "1G")[-1]
+report = timed("wide", "--approved", fingerprint.split()[1], "--max-holes", "1G")
+example = f'"0" (mode 0666), and {count - 1} more'
+expect(report, "accept", f"approved: unusual mode: {example}", fingerprint)
+
 write("large/file", "")
 os.truncate("large/file", MAX_BYTES)
 reading = ["large", "--fingerprint", "--max-holes", "1T"]
