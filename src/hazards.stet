@@ -3,7 +3,7 @@ import system { FileKind }
 import unix { Metadata }
 import ./acls
 import ./trees { Entry, Id, Node, Tree, top }
-import ./verdicts { Finding, has_no_mismatch }
+import ./verdicts { Finding, can_all_be_approved, has_no_mismatch }
 
 const set_id_bits = 0o6000
 const sticky_bit = 0o1000
@@ -26,6 +26,22 @@ spec fn is_ordinary(entry: Entry, max_holes: Int) -> Bool {
   }
 }
 
+// What an upload has to meet even if a moderator approved it.
+pub spec fn has_no_grave_hazard(tree: Tree, max_holes: Int) -> Bool {
+  every node in tree.nodes {
+    is_tolerable(node.entry, max_holes) and has_no_name_outside(tree, node.entry.metadata)
+  }
+}
+
+spec fn is_tolerable(entry: Entry, max_holes: Int) -> Bool {
+  Metadata { kind, mode, size, blocks, .. } = entry.metadata
+  not entry.has_capabilities and entry.acls.all(acl => acl is :harmless) and match kind {
+    :file => (mode & 0o6000) == 0 and size <= blocks * 512 + max_holes
+    :folder | :link => true
+    else => false
+  }
+}
+
 spec fn has_no_name_outside(tree: Tree, file: Metadata) -> Bool {
   file.kind is :folder or file.links <= names_of(tree.nodes, file.device, file.inode)
 }
@@ -37,10 +53,21 @@ spec fn names_of(nodes: [Node], device: Int, inode: Int) -> Int {
 // `max_holes` is how many bytes may be missing from the disk, which a plain copy would fill in.
 pub fn find(tree: Tree, max_holes: Int) -> List<Finding> {
   claim if result.is_empty() { has_no_hazard(tree, max_holes) }
+  claim if can_all_be_approved(result) { has_no_grave_hazard(tree, max_holes) }
   claim has_no_mismatch(result)
 
   var findings = List<Finding>()
-  for id, node in tree.nodes { findings.append(find_in_entry(node.entry, id, max_holes)) }
+  for id, node in tree.nodes {
+    invariant if findings.is_empty() {
+      every seen in tree.nodes[..id] { is_ordinary(seen.entry, max_holes) }
+    }
+
+    invariant if can_all_be_approved(findings) {
+      every seen in tree.nodes[..id] { is_tolerable(seen.entry, max_holes) }
+    }
+
+    findings.append(find_in_entry(node.entry, id, max_holes))
+  }
 
   findings + find_spread_holes(tree, max_holes) + find_hard_links(tree)
 }
@@ -56,6 +83,7 @@ table special_kind(kind: FileKind) -> Str? {
 
 fn find_in_entry(entry: Entry, at: Id, max_holes: Int) -> List<Finding> {
   claim if result.is_empty() { is_ordinary(entry, max_holes) }
+  claim if can_all_be_approved(result) { is_tolerable(entry, max_holes) }
 
   Metadata { kind, mode, .. } = entry.metadata
   var findings = List<Finding>()
@@ -107,7 +135,7 @@ fn find_spread_holes(tree: Tree, max_holes: Int) -> List<Finding> {
 
 // A file with more names than the upload holds has one outside.
 fn find_hard_links(tree: Tree) -> List<Finding> {
-  claim if result.is_empty() {
+  claim if can_all_be_approved(result) {
     every node in tree.nodes { has_no_name_outside(tree, node.entry.metadata) }
   }
 

@@ -47,6 +47,13 @@ pub fn inspect(path: Path, policy: Policy) -> Inspection {
       }
   }
 
+  // Whatever an approval by hand lets through is still free of what's never accepted.
+  claim if succeeds and verdicts.can_all_be_approved(result.findings) {
+    walking.has_every_acl(result.tree)
+      and hazards.has_no_grave_hazard(result.tree, policy.max_holes)
+      and links.stay_inside_unless_found(result.tree, policy.install, result.findings)
+  }
+
   // Names that were counted while the upload changed are no evidence of one outside.
   claim if succeeds and result.findings.any(finding => finding.reason is :changed) {
     result.findings.all(finding => finding.reason is not :outside_hard_link)
@@ -133,7 +140,9 @@ pub fn inspect(path: Path, policy: Policy) -> Inspection {
     is_late = true
   }
 
-  prove if not is_late and verdicts.allow_fingerprint(findings) { walking.is_fully_listed(tree) }
+  prove if not is_late and verdicts.allow_fingerprint(findings) {
+    walking.is_fully_listed(tree) and walking.has_every_acl(tree)
+  }
 
   // This is quick, so it's done even when time has run out: padding shouldn't hide what was seen.
   findings.append(hazards.find(tree, policy.max_holes))

@@ -9,12 +9,25 @@ import ./verdicts { Finding, Reason, has_no_mismatch }
 // Reading the clock costs more than following a name.
 const polls_per_check = 4096
 
+pub spec fn stay_inside_unless_found(
+  tree: Tree,
+  install: InstallFolder,
+  findings: [Finding],
+) -> Bool {
+  every id in 0..tree.nodes.size {
+    not lookup.is_link(tree, id)
+      or lookup.stays_inside(tree, install, id)
+      or findings.any(finding => finding.at == id)
+  }
+}
+
 pub fn judge(tree: Tree, install: InstallFolder, deadline: Deadline, edit findings: List<Finding>) {
   claim findings.size >= old findings.size
   claim every finding in old findings { findings.has(finding) }
   claim if has_no_mismatch(old findings) { has_no_mismatch(findings) }
   claim if succeeds { Deadline.check never failed }
   claim if succeeds and findings.is_empty() { lookup.every_link_stays_inside(tree, install) }
+  claim if succeeds { stay_inside_unless_found(tree, install, findings) }
 
   var resolver = Resolver(tree, install)
   for id in 0..tree.nodes.size {

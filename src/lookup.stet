@@ -81,6 +81,6 @@ spec fn target_of(tree: Tree, link: Int) -> [u8] {
   node.entry.target
 }
 
-spec fn is_link(tree: Tree, id: Int) -> Bool {
+pub spec fn is_link(tree: Tree, id: Int) -> Bool {
   tree.nodes.get(id) is some(node) and node.entry.metadata.kind is :link
 }

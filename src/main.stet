@@ -75,8 +75,7 @@ spec fn was_accepted() -> Bool {
 
 spec fn was_approved(options: Options) -> Bool {
   options.approved is some(approved) and any inspection.inspect(_, _) returned found {
-    found.fingerprint == approved
-      and found.findings.all(finding => finding.reason.can_be_approved())
+    found.fingerprint == approved and verdicts.can_all_be_approved(found.findings)
   }
 }
 
@@ -112,6 +111,7 @@ fn report_usage(error: cli.Error) -> u8 {
 
 fn run(options: Options) -> u8 {
   claim if succeeds and result == 0 { was_accepted() or was_approved(options) }
+  claim if succeeds and was_approved(options) { result == 0 }
   claim if succeeds and result == 0 and options.expected is some(expected) {
     any inspection.inspect(_, _) returned found { found.fingerprint == expected }
   }

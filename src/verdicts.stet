@@ -55,15 +55,16 @@ pub fn Reason.can_be_approved(self) -> Bool {
   self is :unusual_mode | :sparse_total | :broken_link | :looping_link
 }
 
+pub spec fn can_all_be_approved(findings: [Finding]) -> Bool {
+  findings.all(finding => finding.reason.can_be_approved())
+}
+
 // `is_approved` is whether the upload has the fingerprint that a moderator approved by hand.
 pub fn decide(findings: [Finding], is_approved: Bool = false) -> Verdict {
   claim if not is_approved { (result is :accept) == findings.is_empty() }
-  claim if is_approved {
-    (result is :accept) == findings.all(finding => finding.reason.can_be_approved())
-  }
-
+  claim if is_approved { (result is :accept) == can_all_be_approved(findings) }
   claim (result is :reject) == findings.any(finding => finding.reason.rejects)
-  claim (result.exit_code == 0) == (result is :accept)
+  claim if not is_approved { (result.exit_code == 0) == findings.is_empty() }
 
   if findings.all(finding => is_approved and finding.reason.can_be_approved()) { return :accept }
   if findings.any(finding => finding.reason.rejects) { :reject } else { :review }
