@@ -31,7 +31,8 @@ it has to be given alone.
 | `--max-holes SIZE` | 256M | how many bytes of holes sparse files may have |
 | `--fingerprint` | | read the files' contents too, and print the upload's fingerprint |
 | `--expect HEX` | | the same, and reject an upload that has another. HEX is 64 hex digits, in either case |
-| `--max-bytes SIZE` | 1G | how many bytes may be read for a fingerprint. It needs one of those two |
+| `--approved HEX` | | in place of `--expect`, if a moderator approved that upload by hand. Giving both is a bad option |
+| `--max-bytes SIZE` | 1G | how many bytes may be read for a fingerprint. It needs one of those three |
 
 | Verdict | Reasons |
 |-|-|
@@ -51,8 +52,8 @@ given one to read.
 The costliest trees tried within the default budgets took about 16 seconds and 280 MB.
 
 ## From moderation to installation
-A fingerprint ties a verdict to what gets installed. With `--fingerprint` or `--expect`, every report
-ends with one more line. The moderator keeps it with the approval:
+A fingerprint ties a verdict to what gets installed. With `--fingerprint`, `--expect` or
+`--approved`, every report ends with one more line. The moderator keeps it with the approval:
 
     mkdir -p tmp/notes/lib
     echo a > tmp/notes/lib/a.txt; echo hello > tmp/notes/lib.txt; touch tmp/notes/Z
@@ -73,13 +74,31 @@ and installs it if the exit code is 0:
 If it isn't what the moderator read, the verdict is reject, the first reason is
 `not the expected upload`, and the last line has the fingerprint that it has now.
 
-**Exit code 3 doesn't mean a match.** A match removes no reason, so an upload that was approved by
-hand gets a review again. But so does one that has no fingerprint, whatever is in it. For an upload
-that was approved by hand, **the installer must compare the last line**, and `none` must never be
-kept as an approved fingerprint:
+**An upload that was approved by hand** is installed with `--approved` in place of `--expect`, which
+would send it to review again. Say that a moderator has read this one, and approved its fingerprint:
 
-    last=$(tmp/main tmp/staged --install-at /opt/app/addons/notes --expect "$approved" | tail -n 1)
-    [ "$last" = "fingerprint: $approved" ] && echo "it's the approved upload"
+    mkdir -p tmp/up/cache; chmod 777 tmp/up/cache
+    ln -s cache/today tmp/up/log; echo hi > tmp/up/run
+    approved=3bbc54ea7fd47a04e08d4a45e8bcd8364781b92bf0399f62a06986c35ea563ba
+
+The installer checks its copy, and again goes by the exit code alone:
+
+    cp -a tmp/up tmp/staged-up
+    tmp/main tmp/staged-up --install-at /opt/up --approved "$approved"
+
+That exits with 0, and prints:
+
+    accept
+      approved: unusual mode: "cache" (mode 0777)
+      approved: link to nothing: "log" -> "cache/today"
+    fingerprint: 3bbc54ea7fd47a04e08d4a45e8bcd8364781b92bf0399f62a06986c35ea563ba
+
+If the upload has another fingerprint, or none, the report and the exit code are those of `--expect`.
+So **exit code 3 doesn't mean a match,** and an upload with no fingerprint can't be approved.
+
+**No approval stands for an ACL that lets others write.** ACLs aren't in the fingerprint, so one could
+have been added since the moderator looked. Its line stays `review:`, and the exit code is 3. Take the
+ACLs off the copy, as with `setfacl -R -b`, and the same approval counts.
 
 **When there's none.** An upload only has a fingerprint if it was seen and read whole within every
 budget, was watched, didn't change, had no file open for writing, and has no reason to reject but a
@@ -100,8 +119,7 @@ another zero byte.
 - VALUE is empty for a folder, the SHA-256 of a file's contents in lowercase hex, or a link's target.
 
 Times, owners, ACLs, the upload's own name and which names share a file don't count, so a faithful
-copy matches. Nor does `--install-at`. So a match doesn't show that an ACL is the one that was
-approved by hand.
+copy matches. Nor does `--install-at`, so give the same one as at moderation.
 
 ## Running it well
 - **A verdict is about the upload as it was.** Nobody untrusted should be able to write to it between
@@ -120,8 +138,10 @@ approved by hand.
 ## What's proved, and what's tested
 The inspector reads the upload into a tree in memory, and judges that. It's **proved** that:
 - The tree never has more entries or levels than the budgets allow.
-- The verdict is accept exactly when nothing was found. Given more than one argument, the program
-  only exits with 0 after an inspection that found nothing.
+- Without an approval, the verdict is accept exactly when nothing was found. Given more than one
+  argument, the program only exits with 0 after an inspection that found nothing, or that gave the
+  approved fingerprint and only reasons that can be approved. In that second case it does exit with
+  0, once the report is written.
 - If nothing was found, every folder in the tree is marked as fully listed, and no check of the time
   budget failed.
 - A check of the time fails exactly when the deadline has come. One has to pass between any two
@@ -141,13 +161,16 @@ The inspector reads the upload into a tree in memory, and judges that. It's **pr
   its bytes don't let others write.
 - If nothing was found, every link ends at an entry of the installed add-on, and never leaves it on
   the way. That's by a model of Linux's lookup, in src/lookup.stet.
+- If all that was found can be approved, the tree has no special file, no setuid or setgid file, and
+  no file with capabilities, more holes than the limit or more hard links than names in the tree. Every
+  file and folder has its ACLs judged harmless. Every link with no finding against it stays inside.
 - No inspection finds both a change and a hard link to something outside. The step that sees to that
   drops no finding, alters no other kind, and alters none unless there was a change.
 - A report has one line for the verdict and one for each reason found, all in printable ASCII,
   whatever names and targets hold. That assumes that the inspector's own words in brackets are
   printable. A path or a target is shown in at most 327 bytes. A fingerprint takes one printable line.
-- Once the options give an expected fingerprint, the exit code is only 0 if the inspection gave that
-  one. A mismatch is found exactly when it gave a different one.
+- Once the options give an expected or approved fingerprint, the exit code is only 0 if the
+  inspection gave that one. A mismatch is found exactly when it gave a different one.
 - If there's a fingerprint, it's the one that was read from the judged tree, every folder in that is
   marked as fully listed, and no check of the time failed. Watching was set up before the walk, the
   second look came after the reading and found nothing, and the watches then gave no change.
@@ -181,6 +204,9 @@ These are **only tested**:
   uploads, and that edits change it.
 - Which reasons rule out a fingerprint, how the options are read, and that every report has the last
   line, even a stuck run's.
+- Which reasons can be approved, how they're shown, and that `--approved` answers as `--expect` does
+  when there's no match. That a link which is reported as leading nowhere or looping, and so can be
+  approved, doesn't leave the add-on.
 - That a change during reading is noticed, and that nothing is read through a link. Changes, swaps and
   failures are tried at each call to the simulated disk. On a real one, a file is written through a
   mapping, cut, grown and swapped for a pipe in the middle of the reading.
