@@ -136,81 +136,106 @@ copy matches. Nor does `--install-at`, so give the same one as at moderation.
 - If a member chose the upload's name, put `./` or its folder before it, so it can't be an option.
 
 ## What's proved, and what's tested
-The inspector reads the upload into a tree in memory, and judges that. It's **proved** that:
-- The tree never has more entries or levels than the budgets allow.
-- Without an approval, the verdict is accept exactly when nothing was found. Given more than one
-  argument, the program only exits with 0 after an inspection that found nothing, or that gave the
-  approved fingerprint and only reasons that can be approved. In that second case it does exit with
-  0, once the report is written.
-- If nothing was found, every folder in the tree is marked as fully listed, and no check of the time
-  budget failed.
-- A check of the time fails exactly when the deadline has come. One has to pass between any two
-  watches, any two batches of a folder's names, and any two entries of the walk or the second look.
-- If nothing was found, every entry in the tree got a second look. It showed the same file, mode,
-  size, count of links and change time, no change time after the start, and no writer.
-- If nothing was found, watching was set up before the walk, and a read of the watches after the
-  second look gave no change.
-- Opening a folder fails unless it then has the device and inode that it had when it was examined.
-- The upload's path is checked to still lead to the same folder before each watch is set and, if
-  nothing was found, after the second look.
-- If nothing was found, the tree has no special file, no setuid, setgid, sticky or world-writable
-  file or folder, no file with capabilities or more holes than the limit, and no file with more hard
-  links than it has names in the tree. Holes are taken to be a file's size less its space on disk.
-- If nothing was found, every file in the tree has a judgment of its ACL, and every folder of both
-  of its own, and all are harmless. An ACL is only judged harmless if Linux says that there's none, or
-  its bytes don't let others write.
-- If nothing was found, every link ends at an entry of the installed add-on, and never leaves it on
-  the way. That's by a model of Linux's lookup, in src/lookup.stet.
-- If all that was found can be approved, the tree has no special file, no setuid or setgid file, and
-  no file with capabilities, more holes than the limit or more hard links than names in the tree. Every
-  file and folder has its ACLs judged harmless. Every link with no finding against it stays inside.
-- No inspection finds both a change and a hard link to something outside. The step that sees to that
-  drops no finding, alters no other kind, and alters none unless there was a change.
-- A report has one line for the verdict and one for each reason found, all in printable ASCII,
-  whatever names and targets hold. That assumes that the inspector's own words in brackets are
-  printable. A path or a target is shown in at most 327 bytes. A fingerprint takes one printable line.
-- Once the options give an expected or approved fingerprint, the exit code is only 0 if the
-  inspection gave that one. A mismatch is found exactly when it gave a different one.
-- If there's a fingerprint, it's the one that was read from the judged tree, every folder in that is
-  marked as fully listed, and no check of the time failed. Watching was set up before the walk, the
-  second look came after the reading and found nothing, and the watches then gave no change.
-- A fingerprint that was asked for is missing exactly when a reason that rules one out was found.
-- Contents are only read if a fingerprint was asked for, in one pass, and only if the files' sizes are
-  within the byte budget and no reason to reject has been found.
-- Only an entry that was seen to be a regular file is read, once it has been opened with the device
-  and inode that it had. A read asks for at most 64 KB, and for nothing past the size that was seen.
-  A check of the time has to pass between any two entries, and any two reads of a file.
-- The program only reads the disk.
+The inspector reads the upload into a tree in memory, and judges that. The proofs are about that tree,
+and about the order of the inspector's steps. They all rest on two things that are **only tested**:
+- **That the tree matches the disk.** It has every name in each folder that it marks as fully listed,
+  and each entry's own mode, target and ACLs.
+- **That the inspection uses what you asked for:** your upload, install folder, budgets and limits,
+  and the fingerprint that you gave.
 
-These are **only tested**:
-- That the tree and its listings match the disk, that harmless uploads are accepted, and which reason
-  is given.
-- That an entry gets the judgments of its own ACLs, on random ACLs on the simulated disk and on
-  examples on a real one. ACLs that can't be read or understood, and a disk that keeps none, are
-  only simulated.
-- That relative links resolve as they really do in Linux, on 200 random tangles. Absolute ones have
-  examples.
-- That every file and folder gets a watch, that the second look reads the right entry, that changes
-  are noticed, and that a swapped link never leads to a listing outside. Changes and swaps are tried
-  before each call to a simulated disk. On a real one, swaps are raced, and a mapped file is written
-  and closed in the middle of the walk.
-- That a name which is made, moved or removed inside never gets a watched upload rejected. That's
-  tried before each look at a name on the simulated disk, and mid-walk on a real one.
-- That the deadline is the one that was asked for, that resolving links stops at it, and that a run
-  that's stuck in one call ends a second after it.
-- Mounts, bind mounts, denied permissions and writers that Linux won't tell about, on the simulated
-  disk alone.
-- That a fingerprint is the hash described above, on examples and against a plain model on 60 random
-  uploads, and that edits change it.
-- Which reasons rule out a fingerprint, how the options are read, and that every report has the last
-  line, even a stuck run's.
-- Which reasons can be approved, how they're shown, and that `--approved` answers as `--expect` does
-  when there's no match. That a link which is reported as leading nowhere or looping, and so can be
-  approved, doesn't leave the add-on.
-- That a change during reading is noticed, and that nothing is read through a link. Changes, swaps and
-  failures are tried at each call to the simulated disk. On a real one, a file is written through a
-  mapping, cut, grown and swapped for a pipe in the middle of the reading.
-- That each example is the smallest, and names at most three other links.
+[Limits](#limits) says what can still be missed. Below, an inspection is *clean* if it found no reason
+to review or reject.
+
+### The exit code
+Proved:
+- Without an approval, the verdict is accept exactly when the inspection is clean.
+- Exit code 0 takes a clean inspection, or one with the approved fingerprint and only reasons that can
+  be approved. The exception is a run with a single argument, such as `--help`.
+- With the approved fingerprint and only such reasons, it does exit with 0, once the report is written.
+- With `--expect` or `--approved`, it only exits with 0 if the inspection gave that fingerprint.
+  `not the expected upload` is found exactly when it gave a different one.
+
+Only tested: that harmless uploads are accepted, which reason is given, whether that's a review or a
+reject, and which reasons can be approved. Also that `--approved` answers as `--expect` does when
+there's no match.
+
+### What an accepted upload can hold
+Proved:
+- Even with an approval, it has no special file, no setuid or setgid file, and no file with
+  capabilities, more holes than the limit, or a hard link from outside.
+- Even with an approval, all its ACLs were judged harmless. An ACL is only judged so if Linux says
+  that there's none, or if it doesn't let others write.
+- If the inspection is clean, no file or folder is setuid, setgid, sticky or world-writable.
+- Each link that has no reason against it ends at an entry of the installed add-on, and never leaves
+  it on the way. In a clean inspection that's every link. This goes by a model of how Linux follows
+  links, in src/lookup.stet.
+
+Only tested:
+- **That an approved link doesn't leave the add-on.** Nothing is proved of a link that's reported as
+  leading nowhere or looping.
+- That links resolve as they really do in Linux: relative ones on 200 random tangles, and absolute
+  ones on examples.
+- Finding sparse files that are enormous together.
+- Mounts, denied permissions, ACLs that can't be read or understood, and a disk that keeps no ACLs.
+  These are tried on a simulated disk alone.
+
+### Budgets
+Proved:
+- The tree never has more entries or levels than the budgets allow.
+- If the inspection is clean or gives a fingerprint, every folder is marked as fully listed, and no
+  check of the time found that it had run out.
+- The time is checked between any two watches, batches of a folder's names or reads of a file, and
+  between any two entries of the walk, the reading or the second look.
+
+Only tested:
+- **That an upload over the depth or entry budget isn't accepted.** That depends on noticing that a
+  folder has more names than there's room for.
+- That resolving links stops when time runs out, and that a stuck run ends a second later.
+
+### Changes and swaps
+The inspector has Linux watch the upload for changes, and ends with a second look at each entry.
+
+Proved:
+- If the inspection is clean or gives a fingerprint, the second look covered every entry. Each had the
+  same inode, mode, size, count of hard links and change time as before. None had a change time after
+  the start, or was open for writing. The upload's path then still led to the same folder.
+- In such an inspection, watching began before the walk, and had shown no change after the second look.
+- A folder is only opened for use if it's still the one that was examined. The upload's path is checked
+  to still lead to the same folder before each watch is set.
+- No inspection finds both a change and a hard link to something outside. A change gives that hard link
+  another reason, and alters no other reason that was found.
+
+Only tested, on a simulated disk and by races on a real one:
+- **That changes are noticed,** during the walk and the reading. That includes that every file and
+  folder gets a watch, and that the second look reads the right entry.
+- **That a swapped link never leads to a listing or a read outside.**
+- That a name which is made, moved or removed inside never gets a watched upload rejected.
+- Writers that Linux won't tell about, on the simulated disk alone.
+
+### Reading and fingerprints
+Proved:
+- The program never writes to a file or a folder.
+- Contents are only read if a fingerprint was asked for, the files' sizes are within the byte budget,
+  and no reason to reject has been found. They're read in one pass, before the second look.
+- Only regular files are read, and each is first checked to be the one that was examined. A read takes
+  at most 64 KB, and nothing past the size that was seen.
+- A fingerprint comes from the same tree as the verdict. One that was asked for is missing exactly when
+  a reason that rules one out was found.
+
+Only tested:
+- **That a fingerprint is the hash described above, and that edits change it.** That's tried on
+  examples, and against a plain model on 60 random uploads.
+- Which reasons rule out a fingerprint.
+
+### The report
+Proved, for all but a stuck run's report, which shows no names:
+- No name or target can add a line. A report has a first line, one for each reason, and one for any
+  fingerprint. All are printable ASCII, as long as the inspector's own words in brackets are.
+- A path or a target is shown in at most 327 bytes.
+
+Only tested: what the lines say, including that the first agrees with the exit code. Also that each
+example is the smallest and names at most three other links, and that a fingerprint's line is always
+printed when it's asked for.
 
 ## Limits
 Inspection runs from when the watches are set until the second look begins, which is about the last
