@@ -1,10 +1,7 @@
 # Notes
 
 ## Open questions
-- **Should `--approved` stand for an ACL that lets others write?** Here it doesn't, though it stands
-  for every other reason to review an upload that has a fingerprint. Rule 9 forbids it, and ACLs
-  aren't in a fingerprint, so the ACL could have been added after the moderator looked. That line
-  stays `review:`, any others say `approved:`, and the exit code is 3.
+None.
 
 ## Rules that must always hold
 1. An upload that exhausts a budget, or that couldn't be seen whole, is never accepted.
@@ -18,7 +15,8 @@
 6. However hostile the tree, the inspector stays within its budgets, and changes nothing.
 7. Each reason comes with one small example, and no file name can forge a line of the report.
 8. Whatever an upload is named, it only gets exit code 0 by being inspected and accepted.
-9. An upload with an ACL that lets others write, as README.md defines it, is never accepted.
+9. An upload with an ACL that lets others write, as README.md defines it, is never accepted, even
+   with an approval.
 10. No report says both `changed during inspection` and `hard link to something outside`.
 11. With `--expect` or `--approved`, an upload is only accepted if it has that fingerprint.
 12. A fingerprint is only given for a whole upload that held still while it was judged and read.
