@@ -246,6 +246,69 @@ test "with no fingerprint, --approved answers exactly as --expect does" with sce
   })
 }
 
+test "--list-all shows each entry that an approval stands for" with scenarios {
+  scenarios.run(main, autostart: false, files: [("up/bin/run", "hi\n")], () => {
+    main_host().edit_disk(disk => with Fs, Disk, FileInfo, FileControl = edit disk {
+      Fs.folders["up/cache"] = true
+      file_details.chmod("up/cache", 0o777)
+      file_details.chmod("up/bin/run", 0o777)
+    })
+
+    fingerprint = "7777c36084e87d94b3a06b57e6a6b8eb0f8ec1a357a2b896ef28215d4e394d08"
+    for (option, exit_code, verdict, label) in [
+      ("", 3, "review", "review"),
+      (" --approved {fingerprint}", 0, "accept", "approved"),
+    ] {
+      outcome = gate("up --fingerprint --list-all{option}")
+      expect outcome.exit_code == exit_code
+      expect outcome.stdout.lines() == [
+        verdict,
+        "  {label}: unusual mode: \"bin/run\" (mode 0777)",
+        "  {label}: unusual mode: \"cache\" (mode 0777)",
+        "fingerprint: {fingerprint}",
+      ]
+    }
+  })
+}
+
+test "--list-all goes depth first, with a folder's names in byte order" with scenarios {
+  scenarios.run(main, autostart: false, () => {
+    for path in ["up/b/x/f", "up/a/long/f", "up/a.b/y/f"] { scenarios.write_file(path, "1\n") }
+    outcome = gate("up --max-depth 2 --list-all")
+    expect outcome.exit_code == 3
+    expect outcome.stdout.lines() == [
+      "review",
+      `  review: depth budget exhausted: "a/long" (the limit is 2)`,
+      `  review: depth budget exhausted: "a.b/y" (the limit is 2)`,
+      `  review: depth budget exhausted: "b/x" (the limit is 2)`,
+    ]
+
+    expect gate("up --max-depth 2") == CommandResult {
+      exit_code: 3,
+      stdout: "review\n  review: depth budget exhausted: \"a.b/y\" (the limit is 2), and 2 more\n",
+    }
+  })
+}
+
+test "--list-all goes with the other options" with scenarios {
+  with_script("hi\n", () => {
+    expect gate("up --approved {hi_fingerprint} --list-all")
+      == CommandResult { stdout: "accept\nfingerprint: {hi_fingerprint}\n" }
+
+    for path in ["up/lib/f", "up/Z/f", `up/q"r/f`] { scenarios.write_file(path, "") }
+    outcome = gate("up --list-all --max-depth 1 --expect {hi_fingerprint} --max-bytes 2")
+    expect outcome.exit_code == 3
+    expect outcome.stdout.lines() == [
+      "review",
+      `  review: depth budget exhausted: "Z" (the limit is 1)`,
+      `  review: depth budget exhausted: "lib" (the limit is 1)`,
+      `  review: depth budget exhausted: "q\"r" (the limit is 1)`,
+      `  review: byte budget exhausted: "." (the limit is 2)`,
+      "fingerprint: none",
+    ]
+  })
+}
+
 // What a run has to print after its reasons, if it gives no fingerprint.
 fn ending_for(options: Str) -> Str {
   if options.is_empty() { "" } else { "fingerprint: none\n" }
