@@ -2,6 +2,7 @@
 import file_details
 import io
 import sim
+import system
 import tasks
 import server/scenarios { CommandResult, main_host, run_command, start_command }
 
@@ -306,6 +307,63 @@ test "--list-all goes with the other options" with scenarios {
       `  review: byte budget exhausted: "." (the limit is 2)`,
       "fingerprint: none",
     ]
+  })
+}
+
+// These are in the order that --list-all gives them, and `shown` is how a report spells each.
+table Spot | path: Str                 | shown: Str {
+  capital  | "B"                       | `"B"`
+  forger   | "a/\n  approved: nothing" | `"a/\x0a  approved: nothing"`
+  deep     | "a/z/z"                   | `"a/z/z"`
+  dotted   | "a.b"                     | `"a.b"`
+  counter  | `q", and 1 more`          | `"q\", and 1 more"`
+}
+
+// These are in the order of their reasons, and `ending` follows the path in a report.
+table Oddity | title: Str                               | ending: Str {
+  writable   | "unusual mode"                           | " (mode 0666)"
+  broken     | "link to nothing"                        | ` -> "gone"`
+  looping    | "link loops, or passes through too many" | ` -> "/opt/chat/z", through "z" -> "z"`
+}
+
+fn plant(oddity: Oddity, spot: Spot) {
+  path = system.any_path("up/{spot.path}")
+  match oddity {
+    :writable => {
+      file_details.append(path, "", 0o644)
+      file_details.chmod(path, 0o666)
+    }
+    :broken => file_details.make_symlink("gone", path)
+    :looping => file_details.make_symlink("/opt/chat/z", path)
+  }
+}
+
+test "whatever an approval stands for, the moderator was shown on a line of its own" (
+  drawn: List<(Spot, Oddity)>,
+) with scenarios {
+  planted = Map.of_pairs(drawn)
+  var lines = List<Text>()
+  for oddity in Oddity.all {
+    for spot in Spot.all.filter(spot => planted.get(spot) == oddity) {
+      lines.push("{oddity.title}: {spot.shown}{oddity.ending}")
+    }
+  }
+
+  lines.push(`link loops, or passes through too many: "z" -> "z", through "z" -> "z"`)
+  scenarios.run(main, autostart: false, files: [("up/a/z/plain", "")], () => {
+    main_host().edit_disk(disk => with Fs, Disk, FileInfo, FileControl = edit disk {
+      file_details.make_symlink("z", "up/z")
+      for spot, oddity in planted { plant(oddity, spot) }
+    })
+
+    moderated = gate("up --fingerprint --list-all").stdout
+    (shown, ending) = moderated.cut_text("fingerprint: ")
+    expect shown == "review\n" + lines.map(line => "  review: {line}\n").join("")
+
+    fingerprint = ending else panic("these reasons leave one")
+    approved = lines.map(line => "  approved: {line}\n").join("")
+    expect gate("up --list-all --approved {fingerprint.trim()}")
+      == CommandResult { stdout: "accept\n{approved}fingerprint: {fingerprint}" }
   })
 }
 
