@@ -13,7 +13,8 @@ None.
 5. An upload with a special file, a privileged mode, an enormous sparse file or a hard link to
    something outside is never accepted.
 6. However hostile the tree, the inspector stays within its budgets, and changes nothing.
-7. Each reason comes with one small example, and no file name can forge a line of the report.
+7. Each reason comes with one small example, and no file name can forge a line of the report. With
+   `--list-all`, each occurrence has its own line, and so does all that an approval would stand for.
 8. Whatever an upload is named, it only gets exit code 0 by being inspected and accepted.
 9. An upload with an ACL that lets others write, as README.md defines it, is never accepted, even
    with an approval.
@@ -63,3 +64,6 @@ None.
 - A reason's example is its shallowest, and then the one with the shortest name and target. It shows
   up to three links on the way, 40 bytes from each end of a long path, and `\xNN` for any byte that
   isn't printable ASCII.
+- `--list-all` words each line as an example, so two long paths that differ only in the middle get
+  two lines that read alike. Sparse files that are enormous together are one occurrence, at `.`.
+  The report is written once the inspection is over, and doesn't count toward the time budget.

@@ -33,6 +33,7 @@ it has to be given alone.
 | `--expect HEX` | | the same, and reject an upload that has another. HEX is 64 hex digits, in either case |
 | `--approved HEX` | | in place of `--expect`, if a moderator approved that upload by hand. Giving both is a bad option |
 | `--max-bytes SIZE` | 1G | how many bytes may be read for a fingerprint. It needs one of those three |
+| `--list-all` | | give each occurrence of a reason its own line, in place of one example and `, and N more` |
 
 | Verdict | Reasons |
 |-|-|
@@ -49,7 +50,8 @@ write. A folder's default ACL also does if it gives write to everyone else (`oth
 every file and folder, including the upload's own. No other ACL is a reason, so moderators may be
 given one to read.
 
-The costliest trees tried within the default budgets took about 16 seconds and 280 MB.
+The costliest trees tried within the default budgets took about 16 seconds and 280 MB. With
+`--list-all`, the longest report tried had 120 MB, and took another 2 seconds and 240 MB.
 
 ## From moderation to installation
 A fingerprint ties a verdict to what gets installed. With `--fingerprint`, `--expect` or
@@ -74,15 +76,25 @@ and installs it if the exit code is 0:
 If it isn't what the moderator read, the verdict is reject, the first reason is
 `not the expected upload`, and the last line has the fingerprint that it has now.
 
-**An upload that was approved by hand** is installed with `--approved` in place of `--expect`, which
-would send it to review again. Say that a moderator has read this one, and approved its fingerprint:
+**Moderators: use `--list-all` before you approve an upload by hand.** An approval stands for every
+occurrence of a reason, and without that option you're shown only one of each. A reason's lines go
+depth first, with a folder's names in byte order.
 
     mkdir -p tmp/up/cache; chmod 777 tmp/up/cache
     ln -s cache/today tmp/up/log; echo hi > tmp/up/run
+    tmp/main tmp/up --install-at /opt/up --fingerprint --list-all
+
+That prints:
+
+    review
+      review: unusual mode: "cache" (mode 0777)
+      review: link to nothing: "log" -> "cache/today"
+    fingerprint: 3bbc54ea7fd47a04e08d4a45e8bcd8364781b92bf0399f62a06986c35ea563ba
+
+**An upload that was approved by hand** is installed with `--approved` in place of `--expect`, which
+would send it to review again. The installer checks its copy, and again goes by the exit code alone:
+
     approved=3bbc54ea7fd47a04e08d4a45e8bcd8364781b92bf0399f62a06986c35ea563ba
-
-The installer checks its copy, and again goes by the exit code alone:
-
     cp -a tmp/up tmp/staged-up
     tmp/main tmp/staged-up --install-at /opt/up --approved "$approved"
 

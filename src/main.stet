@@ -28,10 +28,11 @@ data Options {
   max_time: Duration = 30s,    // how long the inspection may take
   // how many bytes of holes sparse files may have, such as 64M
   max_holes: ByteCount = ByteCount { bytes: 256 << 20 },
-  fingerprint: Bool,       // read the files' contents too, and print the upload's fingerprint
+  fingerprint: Bool,  // read the files' contents too, and print the upload's fingerprint
   expected: Fingerprint?,  // the same, and reject an upload that has another fingerprint
   approved: Fingerprint?,  // in place of --expect, if a moderator approved that upload by hand
-  max_bytes: ByteCount?,   // how many bytes may be read for a fingerprint (1G by default)
+  max_bytes: ByteCount?,  // how many bytes may be read for a fingerprint (1G by default)
+  list_all: Bool,  // give each occurrence of a reason its own line, and not just one example
 }
   where max_bytes is none or fingerprint or expected is not none or approved is not none,
     "--max-bytes needs --fingerprint, --expect or --approved",
@@ -132,7 +133,7 @@ fn run(options: Options) -> u8 {
     :inspected(Inspection { tree, findings, fingerprint }) => {
       ending = if options.wants_fingerprint() { report.fingerprint_line(fingerprint) } else { "" }
       is_approved = fingerprint is not none and fingerprint == options.approved
-      io.write_stdout(report.render(tree, findings, is_approved) + ending)
+      io.write_stdout(report.render(tree, findings, is_approved, options.list_all) + ending)
       verdicts.decide(findings, is_approved).exit_code
     }
     :failed(error) => fail error

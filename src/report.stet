@@ -1,4 +1,5 @@
-// Words an inspection for a moderator. Its size doesn't grow with the upload's.
+// Words an inspection for a moderator. Its size only grows with the upload's if it lists
+// everything.
 import ./fingerprints { Fingerprint }
 import ./trees { Id, Tree }
 import ./verdicts { Finding, Reason }
@@ -24,17 +25,36 @@ spec fn count_found(reasons: [Reason], findings: [Finding]) -> Int {
   reasons.count(reason => findings.any(finding => finding.reason == reason))
 }
 
-// The verdict, and then a line for each reason, with its smallest example.
-pub fn render(tree: Tree, findings: [Finding], is_approved: Bool = false) -> Text {
-  claim if are_printable(findings) { has_lines(result, 1 + count_found(Reason.all, findings)) }
+spec fn count_lines(reasons: [Reason], findings: [Finding], lists_all: Bool) -> Int {
+  if lists_all {
+    findings.count(finding => reasons.has(finding.reason))
+  } else {
+    count_found(reasons, findings)
+  }
+}
+
+// The verdict, and then a line for each reason, with its smallest example. With `lists_all`, each
+// finding has a line of its own.
+pub fn render(
+  tree: Tree,
+  findings: [Finding],
+  is_approved: Bool = false,
+  lists_all: Bool = false,
+) -> Text {
+  claim if are_printable(findings) {
+    has_lines(result, 1 + if lists_all { findings.size } else { count_found(Reason.all, findings) })
+  }
 
   var report = "{verdicts.decide(findings, is_approved).name}\n"
   for at, reason in Reason.all {
     invariant if are_printable(findings) {
-      has_lines(report, 1 + count_found(Reason.all[..at], findings))
+      has_lines(report, 1 + count_lines(Reason.all[..at], findings, lists_all))
     }
 
-    report.add(line_for(tree, findings, reason, is_approved))
+    found = findings.filter(finding => finding.reason == reason)
+    report.add(
+      if lists_all { list(tree, found, is_approved) } else { summarize(tree, found, is_approved) }
+    )
   }
 
   report
@@ -53,16 +73,33 @@ pub fn fingerprint_line(fingerprint: Fingerprint?) -> Text {
   "fingerprint: {fingerprint?.text() else "none"}\n"
 }
 
-// It's empty if nothing was found for that reason.
-fn line_for(tree: Tree, findings: [Finding], reason: Reason, is_approved: Bool) -> Text {
-  claim if are_printable(findings) { has_lines(result, count_found([reason], findings)) }
+// The walk numbers entries depth first, with a folder's names in byte order.
+fn list(tree: Tree, found: [Finding], is_approved: Bool) -> Text {
+  claim if are_printable(found) { has_lines(result, found.size) }
 
-  found = findings.filter(finding => finding.reason == reason)
+  var lines = ""
+  for finding in found.sorted_by(finding => finding.at) {
+    lines.add("  {charge(tree, finding, is_approved)}\n")
+  }
+
+  lines
+}
+
+// One line for all that was found for one reason, if anything was.
+fn summarize(tree: Tree, found: [Finding], is_approved: Bool) -> Text {
+  claim if are_printable(found) { has_lines(result, min(found.size, 1)) }
+
   smallest = found.min_by(finding => example_size(tree, finding)) else return ""
   others = if found.size > 1 { ", and {found.size - 1} more" } else { "" }
-  verdict = verdicts.decide(found, is_approved)
+  "  {charge(tree, smallest, is_approved)}{others}\n"
+}
+
+fn charge(tree: Tree, finding: Finding, is_approved: Bool) -> Text {
+  claim if is_printable(finding.detail) { is_printable(result) }
+
+  verdict = verdicts.decide([finding], is_approved)
   label = if verdict is :accept { "approved" } else { verdict.name }
-  "  {label}: {reason.title}: {example(tree, smallest)}{others}\n"
+  "{label}: {finding.reason.title}: {example(tree, finding)}"
 }
 
 fn example_size(tree: Tree, finding: Finding) -> (Int, Int) {

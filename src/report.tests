@@ -34,6 +34,13 @@ test "approved reasons keep their order and examples, and hide no other" {
     == ["review", mode, `  review: ACL lets others write: "long"`, holes]
 }
 
+test "a full list is in the tree's order, whenever each was found, and leaves out no repeat" {
+  tree = tree_of([folder("d"), file("d/x"), file("e")])
+  findings = [3, 1, 2, 1].map(at => Finding { reason: :changed, at })
+  lines = ["d", "d", "d/x", "e"].map(path => "  review: changed during inspection: \"{path}\"\n")
+  expect render(tree, findings, lists_all: true) == "review\n{lines.join("")}"
+}
+
 test "a name is escaped, and a long one is shortened" {
   expect quote([0x1b, '\n', '"', '\\', 0xff, 'a']) == `"\x1b\x0a\"\\\xffa"`
 
@@ -47,7 +54,7 @@ test "no name forges a line or makes a long one" (part: List<u8>, copies: u8, re
   name = List.filled(Int(copies), part).join("")
   at = tree.add(top, Entry { name, metadata: plain(:file) })
 
-  report = render(tree, [Finding { reason, at }])
+  report = render(tree, [Finding { reason, at }], lists_all: each(false, true))
   expect report.bytes.filter(byte => byte is not ' '..='~') == "\n\n".bytes
   expect report.size < 400
 }

@@ -44,6 +44,10 @@ assert report[1].startswith('reject: link leaves the add-on: "x" -> "0/..", thro
 assert report[2].startswith('review: link loops, or passes through too many: "0"'), report
 assert len(report) == 3 and len("".join(report)) < 1500, report
 
+# Only the link to "." has nothing against it.
+listed = timed("chain", "--list-all")
+assert listed[:2] == report[:2] and len(listed) == 1 + MAX_ENTRIES - 1, listed[:3]
+
 report = timed("chain", "--max-time", "50ms")
 assert 'review: time budget exhausted: "." (the limit is 50ms)' in report, report
 
@@ -101,6 +105,9 @@ fingerprint = inspect("wide", "--fingerprint", "--max-holes", "1G")[-1]
 report = timed("wide", "--approved", fingerprint.split()[1], "--max-holes", "1G")
 example = f'"0" (mode 0666), and {count - 1} more'
 expect(report, "accept", f"approved: unusual mode: {example}", fingerprint)
+report = timed("wide", "--list-all", "--approved", fingerprint.split()[1], "--max-holes", "1G")
+lines = [f'approved: unusual mode: "{name}" (mode 0666)' for name in sorted(names)]
+expect(report, "accept", *lines, fingerprint)
 
 write("large/file", "")
 os.truncate("large/file", MAX_BYTES)
