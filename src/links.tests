@@ -44,6 +44,39 @@ test "a chain of 40 links works in Linux, and one of 41 doesn't" {
   expect reported(entries + [link("41", "40")])[0] == "review"
 }
 
+const self_loop =
+  `review: link loops, or passes through too many: "loop" -> "loop", through "loop" -> "loop"`
+
+test "a link with .. anywhere after a loop leaves, wherever that might land" {
+  target = each("loop/../../../etc/passwd", "loop/x/..", "loop/..", "/opt/chat/loop/./x//../x")
+  expect reported([link("loop", "loop"), link("secret", target)]) == [
+    "reject",
+    "reject: link leaves the add-on: \"secret\" -> \"{target}\", through \"loop\" -> \"loop\"",
+    self_loop,
+  ]
+}
+
+test "the loop may be the link's own, and the rest of it still only loops" {
+  expect reported([link("a", "a/../../etc/passwd")])[0] == "reject"
+  expect reported([link("a", "b/.."), link("b", "a")]) == [
+    "reject",
+    `reject: link leaves the add-on: "a" -> "b/..", through "b" -> "a", "a" -> "b/.."`,
+    `review: link loops, or passes through too many: "b" -> "a", through "a" -> "b/.."`,
+  ]
+}
+
+test "a link with no .. after its loop goes to review" {
+  target = each("loop/x", "new/../loop", "loop/...", "loop/..x")
+  expect reported([link("loop", "loop"), link("secret", target)])
+    == ["review", "{self_loop}, and 1 more"]
+}
+
+test "a chain of over 40 links isn't a loop" {
+  var entries: List<Entry> = [folder("0")]
+  for number in 1..=50 { entries.push(link("{number}", "{number - 1}")) }
+  expect reported(entries + [link("x", "50/..")])[0] == "review"
+}
+
 test "resolving keeps to the time budget" {
   expect reported([link("a", ".")], time: 0s) fails OutOfTime {}
 }

@@ -247,6 +247,26 @@ test "with no fingerprint, --approved answers exactly as --expect does" with sce
   })
 }
 
+test "an approval doesn't stand for a link that climbs after a loop" with scenarios {
+  scenarios.run(main, autostart: false, () => {
+    main_host().edit_disk(disk => with Fs, Disk, FileInfo, FileControl = edit disk {
+      Fs.folders["up"] = true
+      file_details.make_symlink("loop", "up/loop")
+      file_details.make_symlink("loop/../../../etc/passwd", "up/secret")
+    })
+
+    outcome = gate("up --approved bb8f1ccc755f41af0657a27a7d4a7ec0cf835f965beeed98e182c38ba5af16ca")
+    through = `through "loop" -> "loop"`
+    expect outcome.exit_code == 4
+    expect outcome.stdout.lines() == [
+      "reject",
+      `  reject: link leaves the add-on: "secret" -> "loop/../../../etc/passwd", ` + through,
+      `  review: link loops, or passes through too many: "loop" -> "loop", ` + through,
+      "fingerprint: none",
+    ]
+  })
+}
+
 test "--list-all shows each entry that an approval stands for" with scenarios {
   scenarios.run(main, autostart: false, files: [("up/bin/run", "hi\n")], () => {
     main_host().edit_disk(disk => with Fs, Disk, FileInfo, FileControl = edit disk {
