@@ -7,7 +7,8 @@ None.
 1. An upload that exhausts a budget, or that couldn't be seen whole, is never accepted.
 2. An upload that changes during inspection is never accepted.
 3. An upload with a link that leaves the installed add-on's folder is never accepted, even if the
-   link only leaves with the help of other links, and even if it comes back in.
+   link only leaves with the help of other links, and even if it comes back in. A link whose own
+   target has a `..` after a link that leads into a loop counts as leaving. No approval changes that.
 4. Swapping a folder for a link mid-walk never leads the inspector outside, but for the one stray
    watch in README.md's limits.
 5. An upload with a special file, a privileged mode, an enormous sparse file or a hard link to

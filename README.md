@@ -40,6 +40,11 @@ it has to be given alone.
 | reject | Not the expected upload. A link that leaves the add-on. A pipe, socket or device. A file that's setuid or setgid, or has capabilities. An enormous sparse file. A hard link to something outside. A mounted folder. |
 | review | An exhausted budget. A change during inspection, or a file that's still open for writing. Something that couldn't be examined or watched. A world-writable or sticky entry, or a setuid or setgid folder. An ACL that lets others write. Sparse files that are enormous together. A link that leads nowhere or loops. A symbolic or hard link that depends on a part that wasn't seen. |
 
+A link whose own target has a `..` anywhere after a link that leads into a loop **leaves the add-on**,
+wherever that `..` might land. Programs such as `realpath -m` read on past a loop. So this can reject
+a link that Linux could never follow out, such as `loop/x/..`. A link that only passes through such a
+link just loops, and a chain that's merely over 40 hops isn't a loop.
+
 A name that comes or goes during the walk can't be told from one outside. So a report that says
 `changed during inspection` gives `hard link whose other names weren't seen`, a review, in place of
 `hard link to something outside`. Run it again once the upload is still. Every other reason to
@@ -185,6 +190,8 @@ Proved:
 Only tested:
 - **That an approved link doesn't leave the add-on.** Nothing is proved of a link that's reported as
   leading nowhere or looping.
+- **That a link which climbs after a loop is rejected.** That's tried on examples, and on 300 random
+  tangles against a plain model and Python's `realpath`.
 - That links resolve as they really do in Linux: relative ones on 200 random tangles, and absolute
   ones on examples.
 - Finding sparse files that are enormous together.

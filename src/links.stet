@@ -56,6 +56,8 @@ fn objection(route: Route) -> Reason? {
   match route.place {
     :outside | :descending(_) => :escaping_link
     :unseen => :unresolved_link
+    // Linux stops at the loop, but a program such as realpath reads on.
+    :looping if route.climbs_after_loop => :escaping_link
     :looping => :looping_link
     :missing(_, _) => :broken_link
     :at(_) if route.is_broken => :broken_link

@@ -18,6 +18,9 @@ pub data Route {
   is_broken: Bool = false,  // whether Linux would meet a missing name, or a file used as a folder
   hops: Size = 1,  // the links followed, including this one. It stops counting past max_hops
   via: List<Id> = [],
+  // Whether the link's own target has a .. after a link that leads into a loop. It isn't handed on
+  // to the links that pass through this one.
+  climbs_after_loop: Bool = false,
 }
 
 type Progress = waiting | begun | done(Route)
@@ -114,6 +117,8 @@ fn Frame.follow_name(edit self, tree: Tree, install: InstallFolder, progress: [P
   target = tree.nodes[@link].entry.target
   end = @offset + target[@offset..].find_or_end('/')
   name = target[@offset..end]
+  if @route.place is :looping and name is ['.', '.'] { @route.climbs_after_loop = true }
+
   next = places.step(tree, install, @route.place, name)
   is_broken = @route.is_broken
     or next is :missing(_, _)
