@@ -2,6 +2,7 @@
 """Follows README.md's own steps for the installer, and looks at the copy that they check."""
 import os
 import pathlib
+import random
 import re
 import shutil
 import stat
@@ -16,6 +17,9 @@ README = (pathlib.Path(__file__).parent.parent / "README.md").read_text()
 
 # Each set of steps, by its option, and the upload that it copies.
 UPLOADS = {"--expect": "tmp/notes", "--approved": "tmp/up"}
+
+# Before each command, this notes what others than its owner can reach in the staging folder.
+NOTE_REACHABLE = "trap 'find tmp -mindepth 1 -maxdepth 1 -perm /077 >> reachable' DEBUG\n"
 
 
 def steps_for(option):
@@ -36,10 +40,21 @@ def moderate(upload):
 
 
 def install(option, approved):
-    """Returns the exit code, and the path of the copy that was checked."""
+    """Returns the exit code, and the path of the copy that was checked.
+
+    Whatever comes of them, the steps have to keep others from what they make, and alter nothing else.
+    """
     write("./checked", "")
-    environment = {**os.environ, "approved": approved}
-    done = subprocess.run(["bash", "-c", steps_for(option)], env=environment, capture_output=True)
+    write("./reachable", "")
+    others = ["outside", *(f"tmp/{name}" for name in os.listdir("tmp"))]
+    before = [rights(path) for path in others]
+
+    command = ["bash", "-c", NOTE_REACHABLE + steps_for(option)]
+    done = subprocess.run(command, env={**os.environ, "approved": approved}, capture_output=True)
+
+    exposed = set(pathlib.Path("reachable").read_text().split()) - set(others)
+    assert not exposed, f"others could reach {exposed}"
+    assert [rights(path) for path in others] == before, "something but the copy was altered"
     return done.returncode, pathlib.Path("checked").read_text()
 
 
@@ -52,11 +67,42 @@ def rights(top):
     return {path: (it.st_uid, it.st_gid, stat.S_IMODE(it.st_mode)) for path, it in found.items()}
 
 
+def fill(folder, rng, is_odd, depth=0):
+    """Makes an upload that can be approved, and that's accepted anyway unless `is_odd`."""
+    os.mkdir(folder)
+    write(f"{folder}/first")
+    for name in rng.sample(["a", "-R", "b c", "\n", ".hidden"], rng.randrange(6)):
+        path, kind = f"{folder}/{name}", rng.randrange(4)
+        if kind == 0 and depth < 3:
+            fill(path, rng, is_odd, depth + 1)
+        elif kind == 1:
+            os.symlink(rng.choice(["first", ".", "gone" if is_odd else "./first"]), path)
+        elif kind == 2:
+            os.link(f"{folder}/first", path)
+        else:
+            write(path)
+            os.chmod(path, rng.choice([0o400, 0o644, 0o755, 0o666 if is_odd else 0o600]))
+    os.chmod(folder, rng.choice([0o755, 0o2775, 0o1777, 0o4755] if is_odd else [0o755, 0o700]))
+
+
+def hand_out(upload, rng):
+    """Gives strangers some of the rights that a fingerprint leaves out."""
+    for name, (_, _, mode) in rights(upload).items():
+        path = f"{upload}/{name}"
+        os.lchown(path, rng.choice([-1, STRANGER]), rng.choice([-1, STRANGER]))
+        if not os.path.islink(path):
+            os.chmod(path, mode | rng.choice([0, 0o020, 0o070]))
+
+
 if os.geteuid() != 0:
     write(os.environ["SKIP_FILE"], "only root can give a file to a stranger")
     sys.exit()
 
 os.umask(0o022)
+write("outside/file")
+for path, mode in [("outside", 0o2775), ("outside/file", 0o664)]:
+    os.chown(path, STRANGER, STRANGER)
+    os.chmod(path, mode)
 
 # Neither change is in the fingerprint.
 for option, upload in UPLOADS.items():
@@ -68,3 +114,42 @@ for option, upload in UPLOADS.items():
     code, copy = install(option, approved)
     assert code == 0, (option, code)
     assert rights(copy) == {".": (*INSTALLER, 0o755), "run": (*INSTALLER, 0o644)}, rights(copy)
+
+# The copy is the installer's, and has the upload's modes but for group write.
+for seed in range(40):
+    rng = random.Random(seed)
+    option, upload = rng.choice(list(UPLOADS.items()))
+    start_over()
+    fill(upload, rng, is_odd=option == "--approved")
+    approved = moderate(upload)
+    hand_out(upload, rng)
+    code, copy = install(option, approved)
+    assert code == 0, (seed, code)
+    assert rights(copy) == {
+        name: (*INSTALLER, mode if os.path.islink(f"{upload}/{name}") else mode & ~0o020)
+        for name, (_, _, mode) in rights(upload).items()
+    }, (seed, rights(copy))
+
+
+def swap_for_link(upload):
+    shutil.rmtree(upload)
+    os.symlink(os.path.abspath("outside"), upload)
+
+
+# The steps hide no tampering from the check, follow no link, and stop if the copy can't be made.
+for option, upload in UPLOADS.items():
+    for tamper, expected in [
+        (lambda: os.symlink(os.path.abspath("outside"), f"{upload}/link"), 4),
+        (lambda: os.symlink(os.path.abspath("outside/file"), f"{upload}/link"), 4),
+        (lambda: os.chmod(f"{upload}/run", 0o4644), 4),
+        (lambda: os.chmod(f"{upload}/run", 0o646), 4),
+        (lambda: os.chmod(upload, 0o2755), 4),
+        (lambda: swap_for_link(upload), 2),
+        (lambda: shutil.rmtree(upload), 1),
+    ]:
+        start_over()
+        write(f"{upload}/run")
+        approved = moderate(upload)
+        tamper()
+        code, _ = install(option, approved)
+        assert code == expected, (option, code, expected)
