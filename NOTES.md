@@ -25,6 +25,9 @@ None.
 13. Reading keeps to the budgets, and never reads a special file or through a link.
 14. Without `--fingerprint`, `--expect` or `--approved`, no contents are read.
 15. Without `--approved`, an upload with any reason against it is never accepted.
+16. README.md's steps for the installer check a copy that's wholly the installer's, in which nothing
+    but a link is writable by its group. Nobody else can reach it before it has passed, and the steps
+    alter neither the upload nor anything that a link leads to.
 
 ## Other rules
 - An upload may use all of its depth and entry budgets. Only needing more exhausts them. Its own

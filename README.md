@@ -71,14 +71,23 @@ That prints:
     accept
     fingerprint: 48519de0c844db7ea845ef698189c5373e8ccec519202afb722ae6492039c939
 
-Days later, the installer copies the upload to where nobody else can write, checks **that copy**,
-and installs it if the exit code is 0:
+Days later, the installer copies the upload into a new private folder, and checks **that copy**. The
+staging folder, which is `tmp` here, has to be one that nobody else can write to.
 
     approved=48519de0c844db7ea845ef698189c5373e8ccec519202afb722ae6492039c939
-    cp -a tmp/notes tmp/staged
-    tmp/main tmp/staged --install-at /opt/app/addons/notes --expect "$approved"
+    private=$(mktemp -d tmp/staged.XXXXXX) &&
+      cp -a --no-preserve=ownership tmp/notes "$private/copy" &&
+      chmod -R g-w "$private" &&
+      tmp/main "$private/copy" --install-at /opt/app/addons/notes --expect "$approved"
 
-If it isn't what the moderator read, the verdict is reject, the first reason is
+If the exit code is 0, move `"$private/copy"` into place. Either way, then remove `"$private"`.
+
+**The check itself doesn't cover owners or group write,** so leave out none of those steps. They make
+the copy wholly the installer's, with nothing but links writable by its group, and nobody else can
+reach it until it's moved. `chmod -R` is given the private folder, since it would follow the copy if
+the upload had been swapped for a link.
+
+If the copy isn't what the moderator read, the verdict is reject, the first reason is
 `not the expected upload`, and the last line has the fingerprint that it has now.
 
 **Moderators: use `--list-all` before you approve an upload by hand.** An approval stands for every
@@ -97,16 +106,18 @@ That prints:
     fingerprint: 3bbc54ea7fd47a04e08d4a45e8bcd8364781b92bf0399f62a06986c35ea563ba
 
 **An upload that was approved by hand** is installed with `--approved` in place of `--expect`, which
-would send it to review again. The installer checks its copy, and again goes by the exit code alone:
+would send it to review again. The installer takes the same steps, and again goes by the exit code alone:
 
     approved=3bbc54ea7fd47a04e08d4a45e8bcd8364781b92bf0399f62a06986c35ea563ba
-    cp -a tmp/up tmp/staged-up
-    tmp/main tmp/staged-up --install-at /opt/up --approved "$approved"
+    private=$(mktemp -d tmp/staged.XXXXXX) &&
+      cp -a --no-preserve=ownership tmp/up "$private/copy" &&
+      chmod -R g-w "$private" &&
+      tmp/main "$private/copy" --install-at /opt/up --approved "$approved"
 
 That exits with 0, and prints:
 
     accept
-      approved: unusual mode: "cache" (mode 0777)
+      approved: unusual mode: "cache" (mode 0757)
       approved: link to nothing: "log" -> "cache/today"
     fingerprint: 3bbc54ea7fd47a04e08d4a45e8bcd8364781b92bf0399f62a06986c35ea563ba
 
@@ -115,7 +126,8 @@ So **exit code 3 doesn't mean a match,** and an upload with no fingerprint can't
 
 **No approval stands for an ACL that lets others write.** ACLs aren't in the fingerprint, so one could
 have been added since the moderator looked. Its line stays `review:`, and the exit code is 3. Take the
-ACLs off the copy, as with `setfacl -R -b`, and the same approval counts.
+ACLs off the copy, as with `setfacl -R -b "$private"`, and the same approval counts. The `chmod` above
+takes write out of each access ACL's mask, so after those steps only a default ACL can be such a one.
 
 **When there's none.** An upload only has a fingerprint if it was seen and read whole within every
 budget, was watched, didn't change, had no file open for writing, and has no reason to reject but a
@@ -135,8 +147,8 @@ another zero byte.
 - PATH is the whole path in raw bytes, or `.` for the upload's own folder.
 - VALUE is empty for a folder, the SHA-256 of a file's contents in lowercase hex, or a link's target.
 
-Times, owners, ACLs, the upload's own name and which names share a file don't count, so a faithful
-copy matches. Nor does `--install-at`, so give the same one as at moderation.
+Times, owners, group write, ACLs, the upload's own name and which names share a file don't count, so a
+faithful copy matches. Nor does `--install-at`, so give the same one as at moderation.
 
 ## Running it well
 - **A verdict is about the upload as it was.** Nobody untrusted should be able to write to it between
@@ -255,6 +267,10 @@ Proved, for all but a stuck run's report, which shows no names:
 Only tested: what the lines say, including that the first agrees with the exit code. Also that each
 example is the smallest and names at most three other links, and that a fingerprint's line is always
 printed when it's asked for.
+
+### The installer's steps
+Nothing is proved of them. They're taken from this page and tested as root, with GNU coreutils, on 40
+random uploads and on some that were tampered with.
 
 ## Limits
 Inspection runs from when the watches are set until the second look begins, which is about the last

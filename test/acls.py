@@ -2,25 +2,9 @@
 """Gives uploads ACLs on a real disk, and checks the whole report."""
 import errno
 import os
-import struct
 import sys
 
-from gate import expect, inspect, write
-
-TAGS = {"u": 0x01, "named u": 0x02, "g": 0x04, "named g": 0x08, "m": 0x10, "o": 0x20}
-RIGHTS = {"r": 4, "w": 2, "x": 1, "-": 0}
-
-
-def set_acl(path, text, kinds=("access",)):
-    """Takes the ACL in setfacl's form."""
-    value = struct.pack("<I", 2)
-    for rule in text.split(","):
-        who, number, rights = rule.split(":")
-        tag = TAGS[f"named {who}" if number else who]
-        value += struct.pack("<HHi", tag, sum(map(RIGHTS.get, rights)), int(number or -1))
-    for kind in kinds:
-        os.setxattr(path, f"system.posix_acl_{kind}", value)
-
+from gate import expect, inspect, set_acl, write
 
 os.umask(0o022)
 

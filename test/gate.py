@@ -1,9 +1,12 @@
-"""Runs the built program for the scripts in this folder."""
+"""Runs the built program, and makes uploads, for the scripts in this folder."""
 import os
 import re
+import struct
 import subprocess
 
 EXIT_CODES = {"accept": 0, "review": 3, "reject": 4}
+TAGS = {"u": 0x01, "named u": 0x02, "g": 0x04, "named g": 0x08, "m": 0x10, "o": 0x20}
+RIGHTS = {"r": 4, "w": 2, "x": 1, "-": 0}
 
 
 def inspect(upload, *options, install_at="/opt/chat", stderr=""):
@@ -27,3 +30,14 @@ def write(path, text="text"):
     os.makedirs(os.path.dirname(path), exist_ok=True)
     with open(path, "w") as file:
         file.write(text)
+
+
+def set_acl(path, text, kinds=("access",)):
+    """Takes the ACL in setfacl's form."""
+    value = struct.pack("<I", 2)
+    for rule in text.split(","):
+        who, number, rights = rule.split(":")
+        tag = TAGS[f"named {who}" if number else who]
+        value += struct.pack("<HHi", tag, sum(map(RIGHTS.get, rights)), int(number or -1))
+    for kind in kinds:
+        os.setxattr(path, f"system.posix_acl_{kind}", value)

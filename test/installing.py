@@ -1,5 +1,6 @@
 #!/usr/bin/env python3
 """Follows README.md's own steps for the installer, and looks at the copy that they check."""
+import errno
 import os
 import pathlib
 import random
@@ -9,7 +10,7 @@ import stat
 import subprocess
 import sys
 
-from gate import inspect, write
+from gate import inspect, set_acl, write
 
 STRANGER = 1234
 INSTALLER = (os.geteuid(), os.getegid())
@@ -153,3 +154,22 @@ for option, upload in UPLOADS.items():
         tamper()
         code, _ = install(option, approved)
         assert code == expected, (option, code, expected)
+
+# An ACL that's added after moderation either loses its write to the mask, or holds the copy up.
+OPEN_ACL = f"u::rwx,u:{STRANGER}:rwx,g::r-x,m::rwx,o::r-x"
+try:
+    set_acl("tmp/main", OPEN_ACL)
+except OSError as error:
+    if error.errno != errno.EOPNOTSUPP:
+        raise
+    print("left out ACLs, which this disk doesn't keep")
+    sys.exit()
+
+for option, upload in UPLOADS.items():
+    for kind, expected in [("access", 0), ("default", 3)]:
+        start_over()
+        os.mkdir(upload)
+        approved = moderate(upload)
+        set_acl(upload, OPEN_ACL, [kind])
+        code, copy = install(option, approved)
+        assert (code, rights(copy)) == (expected, {".": (*INSTALLER, 0o755)}), (option, kind, code)
