@@ -116,6 +116,21 @@ for option, upload in UPLOADS.items():
     assert code == 0, (option, code)
     assert rights(copy) == {".": (*INSTALLER, 0o755), "run": (*INSTALLER, 0o644)}, rights(copy)
 
+# In a setgid staging folder, only the folder that was approved so is setgid.
+start_over()
+write("tmp/up/run")
+for name, mode in [("lib", 0o755), ("shared", 0o2775)]:
+    os.mkdir(f"tmp/up/{name}")
+    os.chmod(f"tmp/up/{name}", mode)
+approved = moderate("tmp/up")
+os.chmod("tmp/up/run", 0o664)
+os.chown("tmp/up/run", STRANGER, STRANGER)
+os.chmod("tmp", 0o2750)
+code, copy = install("--approved", approved)
+assert code == 0, code
+modes = {".": 0o755, "lib": 0o755, "shared": 0o2755, "run": 0o644}
+assert rights(copy) == {name: (*INSTALLER, mode) for name, mode in modes.items()}, rights(copy)
+
 # The copy is the installer's, and has the upload's modes but for group write.
 for seed in range(40):
     rng = random.Random(seed)
