@@ -40,7 +40,7 @@ def moderate(upload):
     return inspect(upload, "--fingerprint")[-1].split()[1]
 
 
-def install(option, approved):
+def install(option, approved, umask=0o022):
     """Returns the exit code, and the path of the copy that was checked.
 
     Whatever comes of them, the steps have to keep others from what they make, and alter nothing else.
@@ -51,7 +51,8 @@ def install(option, approved):
     before = [rights(path) for path in others]
 
     command = ["bash", "-c", NOTE_REACHABLE + steps_for(option)]
-    done = subprocess.run(command, env={**os.environ, "approved": approved}, capture_output=True)
+    environment = {**os.environ, "approved": approved}
+    done = subprocess.run(command, env=environment, umask=umask, capture_output=True)
 
     exposed = set(pathlib.Path("reachable").read_text().split()) - set(others)
     assert not exposed, f"others could reach {exposed}"
@@ -131,7 +132,8 @@ assert code == 0, code
 modes = {".": 0o755, "lib": 0o755, "shared": 0o2755, "run": 0o644}
 assert rights(copy) == {name: (*INSTALLER, mode) for name, mode in modes.items()}, rights(copy)
 
-# The copy is the installer's, and has the upload's modes but for group write.
+# The copy is the installer's, and has the upload's modes but for group write, whatever the staging
+# folder and the umask would hand down.
 for seed in range(40):
     rng = random.Random(seed)
     option, upload = rng.choice(list(UPLOADS.items()))
@@ -139,7 +141,9 @@ for seed in range(40):
     fill(upload, rng, is_odd=option == "--approved")
     approved = moderate(upload)
     hand_out(upload, rng)
-    code, copy = install(option, approved)
+    os.chown("tmp", -1, rng.choice([-1, STRANGER]))
+    os.chmod("tmp", rng.randrange(8) << 9 | rng.choice([0o700, 0o750, 0o755]))
+    code, copy = install(option, approved, umask=rng.choice([0, 0o002, 0o022, 0o077]))
     assert code == 0, (seed, code)
     assert rights(copy) == {
         name: (*INSTALLER, mode if os.path.islink(f"{upload}/{name}") else mode & ~0o020)
@@ -188,3 +192,11 @@ for option, upload in UPLOADS.items():
         set_acl(upload, OPEN_ACL, [kind])
         code, copy = install(option, approved)
         assert (code, rights(copy)) == (expected, {".": (*INSTALLER, 0o755)}), (option, kind, code)
+
+# The staging folder's default ACL neither opens the private folder, nor stays on the copy.
+for option, upload in UPLOADS.items():
+    start_over()
+    write(f"{upload}/lib/run")
+    set_acl("tmp", OPEN_ACL, ["default"])
+    code, copy = install(option, moderate(upload))
+    assert (code, rights(copy)) == (0, rights(upload)), (option, code, rights(copy))
