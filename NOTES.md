@@ -59,6 +59,7 @@ None.
 - The byte budget is judged on the files that were seen, even if the walk was cut short.
 - An upload with a path of over 4,095 bytes can't be watched, and so goes to review.
 - Holes are a file's size less its space on disk, so what a disk compresses away counts as holes.
+- README.md's steps give a match in a setgid staging folder too, and keep an approved setgid folder.
 - Owners, and extended attributes other than capabilities and POSIX ACLs, aren't judged.
 - An entry counts once for its ACLs that let others write, and once for those that can't be read or
   understood, which are `couldn't be examined`. A disk that keeps no ACLs is no objection.

@@ -76,6 +76,7 @@ staging folder, which is `tmp` here, has to be one that nobody else can write to
 
     approved=48519de0c844db7ea845ef698189c5373e8ccec519202afb722ae6492039c939
     private=$(mktemp -d tmp/staged.XXXXXX) &&
+      chmod g-s "$private" &&
       cp -a --no-preserve=ownership tmp/notes "$private/copy" &&
       chmod -R g-w "$private" &&
       tmp/main "$private/copy" --install-at /opt/app/addons/notes --expect "$approved"
@@ -85,7 +86,8 @@ If the exit code is 0, move `"$private/copy"` into place. Either way, then remov
 **The check itself doesn't cover owners or group write,** so leave out none of those steps. They make
 the copy wholly the installer's, with nothing but links writable by its group, and nobody else can
 reach it until it's moved. `chmod -R` is given the private folder, since it would follow the copy if
-the upload had been swapped for a link.
+the upload had been swapped for a link. `chmod g-s` keeps a setgid staging folder from handing its bit
+and its group down to the copy. A folder that's setgid in the upload stays so.
 
 If the copy isn't what the moderator read, the verdict is reject, the first reason is
 `not the expected upload`, and the last line has the fingerprint that it has now.
@@ -110,6 +112,7 @@ would send it to review again. The installer takes the same steps, and again goe
 
     approved=3bbc54ea7fd47a04e08d4a45e8bcd8364781b92bf0399f62a06986c35ea563ba
     private=$(mktemp -d tmp/staged.XXXXXX) &&
+      chmod g-s "$private" &&
       cp -a --no-preserve=ownership tmp/up "$private/copy" &&
       chmod -R g-w "$private" &&
       tmp/main "$private/copy" --install-at /opt/up --approved "$approved"
@@ -270,7 +273,7 @@ printed when it's asked for.
 
 ### The installer's steps
 Nothing is proved of them. They're taken from this page and tested as root, with GNU coreutils, on 40
-random uploads and on some that were tampered with.
+random uploads and staging folders, and on some uploads that were tampered with.
 
 ## Limits
 Inspection runs from when the watches are set until the second look begins, which is about the last
