@@ -2,7 +2,9 @@
 // with.
 import file_details
 import io
+import sim
 import system { At, Disks, FakeDisk }
+import tasks
 import unix { FakeWatch }
 import ./budgets { Budgets }
 import ./inspection { Policy }
@@ -103,6 +105,32 @@ test "an upload with no name outside is never rejected, however and whenever its
   with Meddler = OneChange { how: each(Meddling.all), turns_left: turn } {
     expect reasons_despite(each(Obstacle.all)).filter(reason => reason.rejects) == []
     if turn == most_turns { expect Meddler.turns_left >= 0 }  // So no turn was left out.
+  }
+}
+
+// Holds the inspector up for a minute, just after one of its readings of the time.
+type StallingClock { readings_left: Int }
+
+StallingClock is Clock {
+  forward now, monotonic_micros
+
+  fn monotonic(edit self) -> MonotonicTime {
+    time = Clock.monotonic()
+    if @readings_left == 0 { sim.block_core(1m) }
+    @readings_left -= 1
+    time
+  }
+}
+
+// As in main, waits are cut off when time runs out.
+fn reasons_if_stalled_at(reading: Int) -> List<Reason> {
+  tasks.limit_waits(1m, () => with Clock = StallingClock { readings_left: reading } { reasons() })
+}
+
+test "a name that's made mid-walk isn't taken for one outside if time runs out as the walk ends" {
+  make_upload()
+  with Meddler = OneChange { how: :link_early, turns_left: 15 } {
+    expect reasons_if_stalled_at(45) == [:unmatched_hard_link, :out_of_time]
   }
 }
 
