@@ -108,29 +108,60 @@ test "an upload with no name outside is never rejected, however and whenever its
   }
 }
 
-// Holds the inspector up for a minute, just after one of its readings of the time.
-type StallingClock { readings_left: Int }
+// Holds the inspector up just after one of its readings of the time.
+type StallingClock { readings_left: Int, stall: Duration }
 
 StallingClock is Clock {
   forward now, monotonic_micros
 
   fn monotonic(edit self) -> MonotonicTime {
     time = Clock.monotonic()
-    if @readings_left == 0 { sim.block_core(1m) }
+    if @readings_left == 0 { sim.block_core(@stall) }
     @readings_left -= 1
     time
   }
 }
 
-// As in main, waits are cut off when time runs out.
-fn reasons_if_stalled_at(reading: Int) -> List<Reason> {
-  tasks.limit_waits(1m, () => with Clock = StallingClock { readings_left: reading } { reasons() })
+// As in main, waits are cut off when time runs out. That's counted from `lead` before the
+// inspection starts, and the stall lasts until then.
+fn reasons_if_stalled_at(reading: Int, lead: Duration = 0s) -> List<Reason> {
+  tasks.limit_waits(1m, () => {
+    _ = tasks.sleep(lead)
+    with Clock = StallingClock { readings_left: reading, stall: 1m - lead } { reasons() }
+  })
 }
 
 test "a name that's made mid-walk isn't taken for one outside if time runs out as the walk ends" {
   make_upload()
   with Meddler = OneChange { how: :link_early, turns_left: 15 } {
     expect reasons_if_stalled_at(45) == [:unmatched_hard_link, :out_of_time]
+  }
+}
+
+const most_readings = 60
+
+test "an upload with no name outside is never rejected, whenever it changes and time runs out" {
+  set_time_limit(120s)
+  make_upload()
+  if each(false, true) { FileInfo.has_writer_in.answer_next(:yes) }
+  with Meddler = OneChange { how: each(Meddling.all), turns_left: each(0..=most_turns) } {
+    reading = each(0..=most_readings)
+    found = reasons_if_stalled_at(reading, lead: each(0s, 1s))
+    expect found.filter(reason => reason.rejects) == []
+    if reading == most_readings { expect not found.has(:out_of_time) }  // So none was left out.
+  }
+}
+
+test "a name outside is never accepted, whenever time runs out, and is rejected if it doesn't" {
+  make_upload()
+  file_details.make_hard_link("up/m", "beside")
+  with Meddler = OneChange { how: :link_early, turns_left: -1 } {
+    found = reasons_if_stalled_at(each(0..=most_readings), lead: each(0s, 1s))
+    if found.has(:out_of_time) {
+      expect found.filter(reason => reason.rejects) == []
+    } else {
+      expect found == [:outside_hard_link]
+    }
   }
 }
 

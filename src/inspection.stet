@@ -59,6 +59,11 @@ pub fn inspect(path: Path, policy: Policy) -> Inspection {
     result.findings.all(finding => finding.reason is not :outside_hard_link)
   }
 
+  // Nor are they once time has run out, since a change may then go unnoticed.
+  claim if succeeds and result.findings.any(finding => finding.reason is :out_of_time) {
+    result.findings.all(finding => finding.reason is not :outside_hard_link)
+  }
+
   // With an expected fingerprint, no other upload is accepted, and only another is charged with it.
   claim if succeeds and result.findings.is_empty() and policy.request?.expected is some(expected) {
     result.fingerprint == expected
