@@ -19,7 +19,8 @@ None.
 8. Whatever an upload is named, it only gets exit code 0 by being inspected and accepted.
 9. An upload with an ACL that lets others write, as README.md defines it, is never accepted, even
    with an approval.
-10. No report says both `changed during inspection` and `hard link to something outside`.
+10. No report that says `changed during inspection` or `time budget exhausted` also says
+    `hard link to something outside`.
 11. With `--expect` or `--approved`, an upload is only accepted if it has that fingerprint.
 12. A fingerprint is only given for a whole upload that held still while it was judged and read.
 13. Reading keeps to the budgets, and never reads a special file or through a link.
@@ -34,7 +35,8 @@ None.
   folder has depth 0, and isn't an entry.
 - An exhausted budget, a change or a stuck run is a review.
 - When time runs out, the entries seen so far are judged by their metadata, but no more links are
-  resolved. A run that's still going a second later ends as a review, whatever it had found.
+  resolved, and even a true hard link to something outside is only a review. A run that's still going
+  a second later ends as a review, whatever it had found.
 - The upload's own folder can't be a link. That gets no verdict. The folders above it may be links,
   so `link/.` names the folder that the link leads to.
 - An upload has changed if its path has come to lead to another folder.

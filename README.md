@@ -47,8 +47,9 @@ link just loops, and a chain that's merely over 40 hops isn't a loop.
 
 A name that comes or goes during the walk can't be told from one outside. So a report that says
 `changed during inspection` gives `hard link whose other names weren't seen`, a review, in place of
-`hard link to something outside`. Run it again once the upload is still. Every other reason to
-reject stands, change or no change.
+`hard link to something outside`. So does one that says `time budget exhausted`, since there may have
+been no time to notice a change. Run it again once the upload is still, or with more time. Every
+other reason to reject stands.
 
 An ACL **lets others write** if it gives write to any named user or named group, and its mask allows
 write. A folder's default ACL also does if it gives write to everyone else (`other`). That goes for
@@ -236,14 +237,15 @@ Proved:
 - In such an inspection, watching began before the walk, and had shown no change after the second look.
 - A folder is only opened for use if it's still the one that was examined. The upload's path is checked
   to still lead to the same folder before each watch is set.
-- No inspection finds both a change and a hard link to something outside. A change gives that hard link
-  another reason, and alters no other reason that was found.
+- No inspection that finds a change, or that the time budget is exhausted, also finds a hard link to
+  something outside. That hard link gets another reason, and no other reason that was found is altered.
 
 Only tested, on a simulated disk and by races on a real one:
 - **That changes are noticed,** during the walk and the reading. That includes that every file and
   folder gets a watch, and that the second look reads the right entry.
 - **That a swapped link never leads to a listing or a read outside.**
-- That a name which is made, moved or removed inside never gets a watched upload rejected.
+- That a name which is made, moved or removed inside never gets a watched upload rejected, whenever
+  time runs out.
 - Writers that Linux won't tell about, on the simulated disk alone.
 
 ### Reading and fingerprints
@@ -289,6 +291,6 @@ There are four other limits:
 - Holes are a file's size less its space on disk, so space that's reserved past its end can hide
   them.
 - A hard link **stays rejected when nothing could tell whether the upload changed.** That takes
-  watches that couldn't be set or read, and a second look that ends early, as at a file that's open
-  for writing. A name that was made inside mid-walk is then taken for one outside.
+  watches that couldn't be set or read, and a second look that ends early with time to spare, as at a
+  file that's open for writing. A name that was made inside mid-walk is then taken for one outside.
 - A mounted file isn't judged, since no upload can bring one.

@@ -140,16 +140,25 @@ test "a name that's made mid-walk isn't taken for one outside if time runs out a
 
 const most_readings = 60
 
-test "an upload with no name outside is never rejected, whenever it changes and time runs out" {
-  set_time_limit(120s)
+fn expect_no_rejection_when_stalled(lead: Duration) {
   make_upload()
   if each(false, true) { FileInfo.has_writer_in.answer_next(:yes) }
   with Meddler = OneChange { how: each(Meddling.all), turns_left: each(0..=most_turns) } {
     reading = each(0..=most_readings)
-    found = reasons_if_stalled_at(reading, lead: each(0s, 1s))
+    found = reasons_if_stalled_at(reading, lead)
     expect found.filter(reason => reason.rejects) == []
     if reading == most_readings { expect not found.has(:out_of_time) }  // So none was left out.
   }
+}
+
+test "an upload with no name outside is never rejected, whenever it changes and time runs out" {
+  set_time_limit(120s)
+  expect_no_rejection_when_stalled(lead: 0s)
+}
+
+test "nor is it if waits are cut off before the inspection's own time runs out" {
+  set_time_limit(120s)
+  expect_no_rejection_when_stalled(lead: 1s)
 }
 
 test "a name outside is never accepted, whenever time runs out, and is rejected if it doesn't" {
@@ -165,12 +174,17 @@ test "a name outside is never accepted, whenever time runs out, and is rejected 
   }
 }
 
-test "a name outside is rejected if nothing changes, whatever ends the second look" {
+test "a name outside is rejected if nothing changes, whatever but time ends the second look" {
   make_upload()
   file_details.make_hard_link("up/m", "beside")
   with Meddler = OneChange { how: :link_early, turns_left: -1 } {
-    found = reasons_despite(each(Obstacle.all))
-    expect found.has(:outside_hard_link) and not found.has(:changed)
+    obstacle = each(Obstacle.all)
+    found = reasons_despite(obstacle)
+    if obstacle is :no_time {
+      expect found == [:unmatched_hard_link, :out_of_time]
+    } else {
+      expect found.has(:outside_hard_link) and not found.has(:changed)
+    }
   }
 }
 

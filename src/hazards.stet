@@ -171,14 +171,20 @@ fn find_hard_links(tree: Tree) -> List<Finding> {
 pub fn allow_for_change(findings: [Finding]) -> List<Finding> {
   claim result.size == findings.size and every at, finding in findings {
     result[at] == finding
-      or (finding.reason is :outside_hard_link and findings.any(other => other.reason is :changed))
+      or (finding.reason is :outside_hard_link
+        and findings.any(other => other.reason is :changed | :out_of_time))
+  }
+
+  claim if result.any(finding => finding.reason is :out_of_time) {
+    result.all(finding => finding.reason is not :outside_hard_link)
   }
 
   claim has_no_mismatch(result) == has_no_mismatch(findings)
 
-  has_changed = findings.any(finding => finding.reason is :changed)
+  // Once time has run out, neither the watches nor the second look can be relied on to show that.
+  may_have_changed = findings.any(finding => finding.reason is :changed | :out_of_time)
   findings.map(finding => {
-    is_doubtful = has_changed and finding.reason is :outside_hard_link
+    is_doubtful = may_have_changed and finding.reason is :outside_hard_link
     if is_doubtful { Finding { ..finding, reason: :unmatched_hard_link } } else { finding }
   })
 }

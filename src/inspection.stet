@@ -1,5 +1,6 @@
 // One inspection, from opening the upload to the list of what's wrong with it.
 import system { FileTime }
+import tasks
 import ./budgets { Budgets, Deadline, OutOfTime }
 import ./changes
 import ./fingerprints { Fingerprint, Request }
@@ -181,7 +182,9 @@ pub fn inspect(path: Path, policy: Policy) -> Inspection {
   }
 
   prove if fingerprint is not none and not is_late { walking.is_fully_listed(tree) }
-  if is_late {
+
+  // The caller's limit on waits starts a moment before the deadline does, and so runs out first.
+  if is_late or tasks.is_canceled() {
     findings.push(Finding { reason: :out_of_time, at: top, detail: "the limit is {time}" })
   }
 
