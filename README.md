@@ -266,12 +266,14 @@ Only tested:
 ### The report
 Proved, for all but a stuck run's report, which shows no names:
 - No name or target can add a line. A report has a first line, one for each reason, and one for any
-  fingerprint. All are printable ASCII, as long as the inspector's own words in brackets are.
+  fingerprint. With `--list-all`, it has as many lines for reasons as there are occurrences. All are
+  printable ASCII, as long as the inspector's own words in brackets are.
 - A path or a target is shown in at most 327 bytes.
 
 Only tested: what the lines say, including that the first agrees with the exit code. Also that each
 example is the smallest and names at most three other links, and that a fingerprint's line is always
-printed when it's asked for.
+printed when it's asked for. For `--list-all`, that the option is heeded, and that **each line names
+its own occurrence,** in order.
 
 ### The installer's steps
 Nothing is proved of them. They're taken from this page and tested as root, with GNU coreutils, on 40
