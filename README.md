@@ -57,7 +57,8 @@ every file and folder, including the upload's own. No other ACL is a reason, so 
 given one to read.
 
 The costliest trees tried within the default budgets took about 16 seconds and 280 MB. With
-`--list-all`, the longest report tried had 120 MB, and took another 2 seconds and 240 MB.
+`--list-all`, the longest report tried had 120 MB, and took another 2 seconds and 240 MB. That time
+is outside `--max-time`, and grows with the depth: 48,000 links at 1,900 levels took 15 seconds.
 
 ## From moderation to installation
 A fingerprint ties a verdict to what gets installed. With `--fingerprint`, `--expect` or
@@ -109,7 +110,7 @@ That prints:
     fingerprint: 3bbc54ea7fd47a04e08d4a45e8bcd8364781b92bf0399f62a06986c35ea563ba
 
 **An upload that was approved by hand** is installed with `--approved` in place of `--expect`, which
-would send it to review again. The installer takes the same steps, and again goes by the exit code alone:
+would send it to review again. The installer takes the same steps, and goes by the exit code alone:
 
     approved=3bbc54ea7fd47a04e08d4a45e8bcd8364781b92bf0399f62a06986c35ea563ba
     private=$(mktemp -d tmp/staged.XXXXXX) &&
@@ -131,7 +132,8 @@ So **exit code 3 doesn't mean a match,** and an upload with no fingerprint can't
 **No approval stands for an ACL that lets others write.** ACLs aren't in the fingerprint, so one could
 have been added since the moderator looked. Its line stays `review:`, and the exit code is 3. Take the
 ACLs off the copy, as with `setfacl -R -b "$private"`, and the same approval counts. The `chmod` above
-takes write out of each access ACL's mask, so after those steps only a default ACL can be such a one.
+takes write out of each access ACL's mask, so in the installer's copy only a default ACL can still let
+others write.
 
 **When there's none.** An upload only has a fingerprint if it was seen and read whole within every
 budget, was watched, didn't change, had no file open for writing, and has no reason to reject but a
