@@ -330,6 +330,64 @@ test "--list-all goes with the other options" with scenarios {
   })
 }
 
+test "a path is shown whole up to 80 bytes, and escaped" with scenarios {
+  (a, b, c, d) = ("a".repeat(40), "b".repeat(40), "c".repeat(40), "d".repeat(40))
+  scenarios.run(main, autostart: false, () => {
+    for name in ["{a}{b}", "{c}-{d}", `e\f`, "é"] { scenarios.write_file("up/{name}/f", "") }
+    lines = ["\"{a}{b}\"", "\"{c}\"...\"{d}\"", `"e\\f"`, `"\xc3\xa9"`].map(
+      shown => "  review: depth budget exhausted: {shown} (the limit is 1)\n"
+    )
+    expect run_command("up --install-at /opt/up --max-depth 1 --list-all")
+      == CommandResult { exit_code: 3, stdout: "review\n{lines.join("")}" }
+  })
+}
+
+test "a fingerprint takes names as raw bytes, however the two folders are spelled" with scenarios {
+  files = [("up/é/f", "1\n".bytes), (`up/a\b`, "2\n".bytes), ("up/z", "".bytes)]
+  scenarios.run(main, autostart: false, files: files, () => {
+    fingerprint = "45db5b186c04d6f0f6fa9caed9bec685f0368237e9914bdde4fa7aed4d0b094c"
+    expect run_command("up/. --install-at //opt/./up/ --fingerprint")
+      == CommandResult { stdout: "accept\nfingerprint: {fingerprint}\n" }
+  })
+}
+
+test "each budget that's exhausted has its own line" with scenarios {
+  scenarios.run(main, autostart: false, () => {
+    for path in ["up/a/x/f", "up/b/y", "up/c/z"] { scenarios.write_file(path, "") }
+    outcome = run_command("up --install-at /opt/up --max-depth 2 --max-entries 4")
+    expect outcome.exit_code == 3
+    expect outcome.stdout.lines() == [
+      "review",
+      `  review: depth budget exhausted: "a/x" (the limit is 2)`,
+      `  review: entry budget exhausted: "b" (the limit is 4), and 1 more`,
+    ]
+  })
+}
+
+test "an approval doesn't stand for running out of time" with scenarios {
+  with_script("hi\n", () => {
+    reason = `time budget exhausted: "." (the limit is 0s)`
+    expect run_command("up --install-at /opt/up --max-time 0s --approved {hi_fingerprint}")
+      == CommandResult { exit_code: 3, stdout: "review\n  review: {reason}\nfingerprint: none\n" }
+  })
+}
+
+test "a run that gets no verdict prints no report, and names what's wrong" with scenarios {
+  with_script("hi\n", () => {
+    scenarios.write_file("--help/run", "hi\n")
+    for (arguments, culprit) in [
+      ("up/run --install-at /opt/up --fingerprint", "up/run"),
+      ("up --install-at /opt/../up", "--install-at"),
+      ("up --install-at /opt/up --max-bytes 1G --list-all", "--max-bytes"),
+      ("--help --install-at /opt/up", "alone"),
+    ] {
+      outcome = run_command(arguments)
+      expect outcome is CommandResult { exit_code: 2, stdout: "", .. }
+      expect outcome.stderr.contains(culprit)
+    }
+  })
+}
+
 // These are in the order that --list-all gives them, and `shown` is how a report spells each.
 table Spot | path: Str                 | shown: Str {
   capital  | "B"                       | `"B"`
