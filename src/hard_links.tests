@@ -1,17 +1,42 @@
-// Changes a file's names in the middle of an inspection, and checks what the upload is charged
-// with.
+// Checks what a missing name is reported as, in a tree and while an upload's names change.
 import file_details
 import io
 import sim
-import system { At, Disks, FakeDisk }
+import system { At, Disks, FakeDisk, FileKind }
 import tasks
 import unix { FakeWatch }
 import ./budgets { Budgets }
+import ./hazards
 import ./inspection { Policy }
-import ./samples
+import ./samples { entry, folder, plain, tree_of }
+import ./trees { Entry }
 import ./verdicts { Reason }
 
 with Fs, Disk, FileInfo, FileControl, Disks = FakeDisk.new(), Watch = FakeWatch.new()
+
+fn linked(path: Str, inode: Int, links: Int, kind: FileKind = :file, device: Int = 1) -> Entry {
+  entry(path, Metadata { ..plain(kind), inode, links, device })
+}
+
+// The reasons against an upload that holds still.
+fn settled(entries: [Entry], unlisted: Str = "") -> List<Reason> {
+  tree = tree_of(entries, unlisted)
+  settle(tree, hazards.find(tree, max_holes: 0), none).map(finding => finding.reason)
+}
+
+test "hard links are fine when all of a file's names are inside" {
+  expect settled([linked("a", 7, 2), linked("b", 7, 2), linked("d", 8, 5, :folder)]) == []
+  expect settled([linked("a", 7, 2, each(:file, :link))]) == [:outside_hard_link]
+
+  both: List<Reason> = [:outside_hard_link, :outside_hard_link]
+  expect settled([linked("a", 7, 3), linked("b", 7, 3)]) == both
+  expect settled([linked("a", 7, 2), linked("b", 8, 2)]) == both
+  expect settled([linked("a", 7, 2), linked("b", 7, 2, device: 2)]) == both
+}
+
+test "a name that's missing may be in a folder that wasn't listed" {
+  expect settled([linked("a", 7, 2), folder("d")], unlisted: "d") == [:unmatched_hard_link]
+}
 
 // Its hard links are all inside.
 fn make_upload() {

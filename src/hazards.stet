@@ -2,7 +2,8 @@
 import system { FileKind }
 import unix { Metadata }
 import ./acls
-import ./trees { Entry, Id, Node, Tree, top }
+import ./hard_links { has_every_name }
+import ./trees { Entry, Id, Tree, top }
 import ./verdicts { Finding, can_all_be_approved, has_no_mismatch }
 
 const set_id_bits = 0o6000
@@ -12,7 +13,7 @@ const bytes_per_block = 512
 
 pub spec fn has_no_hazard(tree: Tree, max_holes: Int) -> Bool {
   every node in tree.nodes {
-    is_ordinary(node.entry, max_holes) and has_no_name_outside(tree, node.entry.metadata)
+    is_ordinary(node.entry, max_holes) and has_every_name(tree, node.entry.metadata)
   }
 }
 
@@ -29,7 +30,7 @@ spec fn is_ordinary(entry: Entry, max_holes: Int) -> Bool {
 // What an upload has to meet even if a moderator approved it.
 pub spec fn has_no_grave_hazard(tree: Tree, max_holes: Int) -> Bool {
   every node in tree.nodes {
-    is_tolerable(node.entry, max_holes) and has_no_name_outside(tree, node.entry.metadata)
+    is_tolerable(node.entry, max_holes) and has_every_name(tree, node.entry.metadata)
   }
 }
 
@@ -40,14 +41,6 @@ spec fn is_tolerable(entry: Entry, max_holes: Int) -> Bool {
     :folder | :link => true
     else => false
   }
-}
-
-spec fn has_no_name_outside(tree: Tree, file: Metadata) -> Bool {
-  file.kind is :folder or file.links <= names_of(tree.nodes, file.device, file.inode)
-}
-
-spec fn names_of(nodes: [Node], device: Int, inode: Int) -> Int {
-  nodes.count(node => node.entry.metadata.device == device and node.entry.metadata.inode == inode)
 }
 
 // `max_holes` is how many bytes may be missing from the disk, which a plain copy would fill in.
@@ -69,7 +62,7 @@ pub fn find(tree: Tree, max_holes: Int) -> List<Finding> {
     findings.append(find_in_entry(node.entry, id, max_holes))
   }
 
-  findings + find_spread_holes(tree, max_holes) + find_hard_links(tree)
+  findings + find_spread_holes(tree, max_holes) + hard_links.find(tree)
 }
 
 table special_kind(kind: FileKind) -> Str? {
@@ -132,61 +125,3 @@ fn find_spread_holes(tree: Tree, max_holes: Int) -> List<Finding> {
   if total <= max_holes { return [] }
   [Finding { reason: :sparse_total, at: top, detail: "{total} bytes of holes" }]
 }
-
-// A file with more names than the upload holds has one outside.
-fn find_hard_links(tree: Tree) -> List<Finding> {
-  claim if can_all_be_approved(result) {
-    every node in tree.nodes { has_no_name_outside(tree, node.entry.metadata) }
-  }
-
-  var names_inside = Map<(Int, Int), Int>()
-  for id, node in tree.nodes {
-    invariant every key: (Int, Int) {
-      (names_inside.get(key) else 0) == names_of(tree.nodes[..id], key.0, key.1)
-    }
-
-    names_inside.increment(file_key(node.entry.metadata))
-  }
-
-  // Otherwise the other names could be in the part that wasn't seen.
-  is_certain = tree.is_complete()
-
-  var findings = List<Finding>()
-  for id, node in tree.nodes {
-    metadata = node.entry.metadata
-    seen = names_inside.get(file_key(metadata)) else panic("every entry was counted")
-    if metadata.kind is :folder or seen >= metadata.links { continue }
-
-    findings.push(Finding {
-      reason: if is_certain { :outside_hard_link } else { :unmatched_hard_link },
-      at: id,
-      detail: "found {seen} of its {metadata.links} names",
-    })
-  }
-
-  findings
-}
-
-// A name that came or went during the walk can't be told from one outside.
-pub fn allow_for_change(findings: [Finding]) -> List<Finding> {
-  claim result.size == findings.size and every at, finding in findings {
-    result[at] == finding
-      or (finding.reason is :outside_hard_link
-        and findings.any(other => other.reason is :changed | :out_of_time))
-  }
-
-  claim if result.any(finding => finding.reason is :out_of_time) {
-    result.all(finding => finding.reason is not :outside_hard_link)
-  }
-
-  claim has_no_mismatch(result) == has_no_mismatch(findings)
-
-  // Once time has run out, neither the watches nor the second look can be relied on to show that.
-  may_have_changed = findings.any(finding => finding.reason is :changed | :out_of_time)
-  findings.map(finding => {
-    is_doubtful = may_have_changed and finding.reason is :outside_hard_link
-    if is_doubtful { Finding { ..finding, reason: :unmatched_hard_link } } else { finding }
-  })
-}
-
-fn file_key(metadata: Metadata) -> (Int, Int) { (metadata.device, metadata.inode) }

@@ -1,18 +1,14 @@
-import ./samples { entry, file, folder, plain, tree_of }
+import ./samples { entry, file, plain, tree_of }
 import ./verdicts { Reason }
 
-fn reasons(entries: [Entry], unlisted: Str = "") -> List<Reason> {
-  find(tree_of(entries, unlisted), max_holes: 1000).map(finding => finding.reason)
+fn reasons(entries: [Entry]) -> List<Reason> {
+  find(tree_of(entries), max_holes: 1000).map(finding => finding.reason)
 }
 
 fn with_mode(kind: FileKind, mode: Int) -> Entry { entry("x", Metadata { ..plain(kind), mode }) }
 
 fn sized(path: Str, size: Int, blocks: Int = 0) -> Entry {
   entry(path, Metadata { ..plain(:file), size, blocks })
-}
-
-fn linked(path: Str, inode: Int, links: Int, kind: FileKind = :file, device: Int = 1) -> Entry {
-  entry(path, Metadata { ..plain(kind), inode, links, device })
 }
 
 test "only files, folders and links are ordinary" {
@@ -44,18 +40,4 @@ test "holes add up, and spare blocks elsewhere don't offset them" {
   tree = tree_of([sized("a", largest), sized("b", largest)])
   expect find(tree, largest).map(finding => finding.detail)
     == ["18446744073709551614 bytes of holes"]
-}
-
-test "hard links are fine when all of a file's names are inside" {
-  expect reasons([linked("a", 7, 2), linked("b", 7, 2), linked("d", 8, 5, :folder)]) == []
-  expect reasons([linked("a", 7, 2, each(:file, :link))]) == [:outside_hard_link]
-
-  both: List<Reason> = [:outside_hard_link, :outside_hard_link]
-  expect reasons([linked("a", 7, 3), linked("b", 7, 3)]) == both
-  expect reasons([linked("a", 7, 2), linked("b", 8, 2)]) == both
-  expect reasons([linked("a", 7, 2), linked("b", 7, 2, device: 2)]) == both
-}
-
-test "a name that's missing may be in a folder that wasn't listed" {
-  expect reasons([linked("a", 7, 2), folder("d")], unlisted: "d") == [:unmatched_hard_link]
 }

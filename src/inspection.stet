@@ -5,6 +5,7 @@ import ./budgets { Budgets, Deadline, OutOfTime }
 import ./changes
 import ./fingerprints { Fingerprint, Request }
 import ./handles { Upload }
+import ./hard_links
 import ./hazards
 import ./install { InstallFolder }
 import ./links
@@ -55,15 +56,7 @@ pub fn inspect(path: Path, policy: Policy) -> Inspection {
       and links.stay_inside_unless_found(result.tree, policy.install, result.findings)
   }
 
-  // Names that were counted while the upload changed are no evidence of one outside.
-  claim if succeeds and result.findings.any(finding => finding.reason is :changed) {
-    result.findings.all(finding => finding.reason is not :outside_hard_link)
-  }
-
-  // Nor are they once time has run out, since a change may then go unnoticed.
-  claim if succeeds and result.findings.any(finding => finding.reason is :out_of_time) {
-    result.findings.all(finding => finding.reason is not :outside_hard_link)
-  }
+  claim if succeeds { hard_links.has_no_doubtful_charge(result.findings) }
 
   // With an expected fingerprint, no other upload is accepted, and only another is charged with it.
   claim if succeeds and result.findings.is_empty() and policy.request?.expected is some(expected) {
@@ -103,7 +96,11 @@ pub fn inspect(path: Path, policy: Policy) -> Inspection {
   }
 
   claim before fingerprints.read {
-    any links.judge(_, _, _, found) returned _ { found.all(finding => not finding.reason.rejects) }
+    any links.judge(_, _, _, found) returned _ {
+      found.all(
+        finding => not finding.reason.rejects and finding.reason is not :unmatched_hard_link
+      )
+    }
   }
 
   // Stamps are compared with a time from before the upload was first looked at.
@@ -157,10 +154,7 @@ pub fn inspect(path: Path, policy: Policy) -> Inspection {
     findings.push(found)
   }
 
-  // The second look can end before it comes to the change that explains a missing name, so the
-  // watches are asked while there's still time.
-  is_name_missing = findings.any(finding => finding.reason is :outside_hard_link)
-  mid_walk = if is_name_missing { coverage.objection(tree) } else { none }
+  explanation = hard_links.seek_explanation(tree, findings, coverage)
 
   var change: Finding? = none, unread: Finding? = none, fingerprint: Fingerprint? = none
 
@@ -203,10 +197,7 @@ pub fn inspect(path: Path, policy: Policy) -> Inspection {
     findings.push(found)
   }
 
-  is_changed = findings.any(finding => finding.reason is :changed)
-  if not is_changed and mid_walk is some(found) and found.reason is :changed {
-    findings.push(found)
-  }
+  findings = hard_links.settle(tree, findings, explanation)
 
   prove verdicts.has_no_mismatch(findings)
   if not verdicts.allow_fingerprint(findings) { fingerprint = none }
@@ -216,5 +207,5 @@ pub fn inspect(path: Path, policy: Policy) -> Inspection {
     findings.push(Finding { reason: :unexpected, at: top })
   }
 
-  Inspection { tree, findings: hazards.allow_for_change(findings), fingerprint }
+  Inspection { tree, findings, fingerprint }
 }
