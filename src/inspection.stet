@@ -127,85 +127,109 @@ pub fn inspect(path: Path, policy: Policy) -> Inspection {
     any changes.settling_time returned wait { Deadline.sleep(_, wait) returned _ }
   }
 
-  time = policy.budgets.time
-  deadline = Deadline.after(time)
+  conclude(gather(path, policy), policy)
+}
+
+// What the passes over an upload came to. If time ran out, it has what was known by then.
+data Evidence {
+  tree: Tree,
+  findings: List<Finding> = [],      // from the walk, the entries' metadata and the links
+  explanation: Finding? = none,      // a change during the walk, if a hard link is missing a name
+  fingerprint: Fingerprint? = none,  // as it was read, whether or not the upload then held still
+  unread: Finding? = none,           // what ended the reading early
+  objection: Finding? = none,        // the second look's, or else the watches'
+  is_late: Bool = false,
+}
+
+// Makes every pass over the upload, and leaves what's reported to `conclude`.
+fn gather(path: Path, policy: Policy) -> Evidence {
+  deadline = Deadline.after(policy.budgets.time)
   started = FileTime.of(Clock.now())
   upload = Upload.open(path)
   folder = upload.reopen()
-  var tree = Tree.new(upload.metadata), findings = List<Finding>(), is_late = false
+  var evidence = Evidence { tree: Tree.new(upload.metadata) }
   var coverage = Coverage.unwatched(:canceled)
 
   {
     coverage = watching.start(upload, policy.budgets, deadline)
     deadline.sleep(changes.settling_time(upload.metadata))
-    walking.walk(folder, policy.budgets, deadline, edit tree, edit findings)
+    walking.walk(folder, policy.budgets, deadline, edit evidence.tree, edit evidence.findings)
   } catch OutOfTime(_) {
-    is_late = true
-  }
-
-  prove if not is_late and verdicts.allow_fingerprint(findings) {
-    walking.is_fully_listed(tree) and walking.has_every_acl(tree)
+    evidence.is_late = true
   }
 
   // This is quick, so it's done even when time has run out: padding shouldn't hide what was seen.
-  findings.append(hazards.find(tree, policy.max_holes))
-  if policy.request is some(request)
-      and fingerprints.check_size(tree, request.max_bytes) is some(found) {
-    findings.push(found)
-  }
-
-  explanation = hard_links.seek_explanation(tree, findings, coverage)
-
-  var change: Finding? = none, unread: Finding? = none, fingerprint: Fingerprint? = none
+  evidence.judge_metadata(policy)
+  evidence.explanation = hard_links.seek_explanation(evidence.tree, evidence.findings, coverage)
 
   {
-    links.judge(tree, policy.install, deadline, edit findings)
+    links.judge(evidence.tree, policy.install, deadline, edit evidence.findings)
 
     // This comes before the second look, so that a change while reading is noticed too.
-    if policy.request is not none and verdicts.allow_fingerprint(findings) {
-      fingerprint = fingerprints.read(upload, tree, deadline) catch Finding(found) {
-        unread = found
-        none
-      }
-    }
-
-    change = changes.recheck(upload, tree, started, deadline) else coverage.objection(tree)
+    if policy.request is not none { evidence.read_contents(upload, deadline) }
+    evidence.objection = changes.recheck(upload, evidence.tree, started, deadline)
+      else coverage.objection(evidence.tree)
     deadline.check()
   } catch OutOfTime(_) {
-    is_late = true
+    evidence.is_late = true
   }
-
-  prove if fingerprint is not none and not is_late { walking.is_fully_listed(tree) }
 
   // The caller's limit on waits starts a moment before the deadline does, and so runs out first.
-  if is_late or tasks.is_canceled() {
-    findings.push(Finding { reason: :out_of_time, at: top, detail: "the limit is {time}" })
+  if tasks.is_canceled() { evidence.is_late = true }
+  evidence
+}
+
+fn Evidence.judge_metadata(edit self, policy: Policy) {
+  @findings.append(hazards.find(@tree, policy.max_holes))
+  if policy.request is some(request)
+      and fingerprints.check_size(@tree, request.max_bytes) is some(found) {
+    @findings.push(found)
+  }
+}
+
+fn Evidence.read_contents(edit self, upload: Upload, deadline: Deadline) {
+  if not verdicts.allow_fingerprint(@findings) { return }
+
+  @fingerprint = fingerprints.read(upload, @tree, deadline) catch Finding(found) {
+    @unread = found
+    none
+  }
+}
+
+// Decides which reasons are reported, and whether the fingerprint counts. Each step only goes by
+// the reasons above it.
+fn conclude(take evidence: Evidence, policy: Policy) -> Inspection uses nothing {
+  Evidence { tree, explanation, unread, objection, is_late, .. } = evidence
+  var findings = take evidence.findings
+  if is_late {
+    findings.push(Finding {
+      reason: :out_of_time,
+      at: top,
+      detail: "the limit is {policy.budgets.time}",
+    })
   }
 
-  // The second look may have ended at the same entry, for the same reason.
-  if unread is some(found) and change != unread { findings.push(found) }
-
-  // Any other finding may be why the upload isn't watched, and is the better thing to report. But a
-  // missing fingerprint needs a reason that rules one out.
-  needs_reason = if policy.request is not none {
-    verdicts.allow_fingerprint(findings)
-  } else {
-    findings.is_empty()
-  }
-
-  if change is some(found) and (found.reason is not :unwatched or needs_reason) {
+  // The second look may have ended at the same entry as the reading, for the same reason.
+  if unread is some(found) and unread != objection { findings.push(found) }
+  if objection is some(found) and is_worth_reporting(found, findings, policy) {
     findings.push(found)
   }
 
   findings = hard_links.settle(tree, findings, explanation)
 
-  prove verdicts.has_no_mismatch(findings)
-  if not verdicts.allow_fingerprint(findings) { fingerprint = none }
+  fingerprint = if verdicts.allow_fingerprint(findings) { evidence.fingerprint } else { none }
   if fingerprint is some(actual)
       and policy.request?.expected is some(expected)
       and actual != expected {
     findings.push(Finding { reason: :unexpected, at: top })
   }
 
-  Inspection { tree, findings, fingerprint }
+  Inspection { tree: take evidence.tree, findings, fingerprint }
+}
+
+// Any other finding may be why the upload isn't watched, and is the better thing to report. But a
+// missing fingerprint needs a reason that rules one out.
+fn is_worth_reporting(objection: Finding, others: [Finding], policy: Policy) -> Bool {
+  if objection.reason is not :unwatched { return true }
+  if policy.request is none { others.is_empty() } else { verdicts.allow_fingerprint(others) }
 }

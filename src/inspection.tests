@@ -209,3 +209,19 @@ test "what was seen before time ran out is still judged" with Clock = SlowDisk {
     `review: time budget exhausted: "." (the limit is 57s)`,
   ]
 }
+
+fn concluded(take evidence: Evidence) -> List<Finding> { conclude(evidence, policy()).findings }
+
+test "what ends both the reading and the second look is reported once" {
+  (here, there) = (Finding { reason: :changed, at: 1 }, Finding { reason: :changed, at: 2 })
+  tree = samples.tree_of([samples.file("a"), samples.file("b")])
+  expect concluded(Evidence { tree, unread: here, objection: here }) == [here]
+  expect concluded(Evidence { tree, unread: here, objection: there }) == [here, there]
+}
+
+test "running out of time hides no change, but does explain why nothing was watched" {
+  (tree, reason) = (samples.tree_of([]), each(verdicts.Reason.changed, :unwatched))
+  found = concluded(Evidence { tree, objection: Finding { reason, at: top }, is_late: true })
+  expect found.map(finding => finding.reason)
+    == if reason is :changed { [:out_of_time, :changed] } else { [:out_of_time] }
+}
