@@ -4,7 +4,7 @@ import tasks
 // The upload's own folder has depth 0, and isn't counted as an entry.
 pub data Budgets { depth: Size, entries: Size, time: Duration }
 
-// The end of the time budget.
+// The end of the time budget. src/time_limits.stet says what backs it up.
 pub type Deadline { at: MonotonicTime }
 pub data OutOfTime {}
 

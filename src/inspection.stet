@@ -174,7 +174,7 @@ fn gather(path: Path, policy: Policy) -> Evidence {
     evidence.is_late = true
   }
 
-  // The caller's limit on waits starts a moment before the deadline does, and so runs out first.
+  // The limit on waits can run out before the deadline, as src/time_limits.stet explains.
   if tasks.is_canceled() { evidence.is_late = true }
   evidence
 }

@@ -4,14 +4,13 @@
 import cli
 import io
 import settings { SizeBase }
-import tasks
 import ./budgets { Budgets }
 import ./fingerprints { Fingerprint, Request }
 import ./inspection { Inspection, Policy }
 import ./install { InstallFolder }
 import ./report
+import ./time_limits
 import ./verdicts
-import ./watchdog
 
 claim never uses files except [files.read]
 
@@ -125,31 +124,10 @@ fn run(options: Options) -> u8 {
     options.fingerprint or options.expected is not none or options.approved is not none
   }
 
-  (_, outcome) = tasks.race(
-    () => watchdog.wait_out(options.max_time, options.wants_fingerprint()),
-    () => inspect(options),
-  )
-  match outcome {
-    :inspected(Inspection { tree, findings, fingerprint }) => {
-      ending = if options.wants_fingerprint() { report.fingerprint_line(fingerprint) } else { "" }
-      is_approved = fingerprint is not none and fingerprint == options.approved
-      io.write_stdout(report.render(tree, findings, is_approved, options.list_all) + ending)
-      verdicts.decide(findings, is_approved).exit_code
-    }
-    :failed(error) => fail error
-  }
-}
-
-type Outcome = inspected(Inspection) | failed(io.Error)
-
-fn inspect(options: Options) -> Outcome {
-  // A race starts this side first, and the watchdog has to start before any call can get stuck.
-  _ = tasks.sleep(0s)
-
-  // Without this limit, opening a file that another program has leased could block for a minute.
-  tasks.limit_waits(options.max_time, () => {
-    Outcome.inspected(inspection.inspect(options.upload.path(), options.policy()))
-  }) catch e {
-    :failed(e)
-  }
+  Inspection { tree, findings, fingerprint } =
+    time_limits.inspect(options.upload.path(), options.policy())
+  ending = if options.wants_fingerprint() { report.fingerprint_line(fingerprint) } else { "" }
+  is_approved = fingerprint is not none and fingerprint == options.approved
+  io.write_stdout(report.render(tree, findings, is_approved, options.list_all) + ending)
+  verdicts.decide(findings, is_approved).exit_code
 }
