@@ -8,7 +8,7 @@ import unix { Metadata }
 import ./budgets { Deadline, had_time }
 import ./handles { Upload }
 import ./trees { Node, Tree, top }
-import ./verdicts { Finding }
+import ./verdicts { Finding, is_obstacle }
 import ./walking
 
 // How long to wait before the walk. Two changes within one tick of the disk's clock get the same
@@ -31,7 +31,7 @@ spec fn is_untouched(first: Metadata, look: Look, started: FileTime) -> Bool {
 // start of the walk until the start of this call.
 pub fn recheck(upload: Upload, tree: Tree, started: FileTime, deadline: Deadline) -> Finding? {
   claim if succeeds { Deadline.check never failed }
-  claim if succeeds and result is some(found) { not found.reason.allows_fingerprint }
+  claim if succeeds and result is some(found) { is_obstacle(found) }
   claim if succeeds and result is none {
     every node in tree.nodes {
       any look_again(_, again, _) returned look {

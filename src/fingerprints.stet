@@ -6,7 +6,7 @@ import system { FileKind }
 import ./budgets { Deadline, OutOfTime, had_time }
 import ./handles { Upload }
 import ./trees { Entry, Node, Tree, top }
-import ./verdicts { Finding }
+import ./verdicts { Finding, is_obstacle }
 import ./walking
 
 pub data Fingerprint { digest: List<u8> } where digest.size == 32
@@ -54,7 +54,7 @@ const chunk_size = 1 << 16
 // result only counts once the upload has had its second look.
 pub fn read(upload: Upload, tree: Tree, deadline: Deadline) -> Fingerprint {
   claim if succeeds { Deadline.check never failed }
-  claim if fails Finding(found) { not found.reason.allows_fingerprint }
+  claim if fails Finding(found) { is_obstacle(found) }
   claim before value_of {
     after value_of returned _ { had_time(deadline) }
   }

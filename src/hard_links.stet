@@ -5,7 +5,7 @@
 // to review, and `settle` only charges it with a name outside once nothing else can explain it.
 import unix { Metadata }
 import ./trees { Node, Tree }
-import ./verdicts { Finding, can_all_be_approved }
+import ./verdicts { Finding, can_all_be_approved, has_no_conclusion }
 import ./watching { Coverage }
 
 pub spec fn has_every_name(tree: Tree, file: Metadata) -> Bool {
@@ -53,18 +53,21 @@ pub fn find(tree: Tree) -> List<Finding> {
 
 fn file_key(metadata: Metadata) -> (Int, Int) { (metadata.device, metadata.inode) }
 
+pub type Explanation = Finding where it.reason is :changed
+
 // Asks the watches for a change that would explain a missing name. Call it right after the walk,
 // while there's still time, since the second look can end before it comes to that change.
-pub fn seek_explanation(tree: Tree, findings: [Finding], coverage: Coverage) -> Finding? {
-  claim if result is some(found) { found.reason is :changed }
-
+pub fn seek_explanation(tree: Tree, findings: [Finding], coverage: Coverage) -> Explanation? {
   if not is_missing_from_whole(tree, findings) { return none }
-  found = try coverage.objection(tree)
-  if found.reason is :changed { found } else { none }
+  Explanation.of(try coverage.objection(tree))
 }
 
 // Decides what the missing names are reported as, once `findings` has all else that's reported.
-pub fn settle(tree: Tree, take findings: List<Finding>, explanation: Finding?) -> List<Finding> {
+pub fn settle(
+  tree: Tree,
+  take findings: List<Finding>,
+  explanation: Explanation?,
+) -> List<Finding> {
   // Nothing is dropped, only the explanation is added, and no other reason is altered.
   claim result.size == findings.size
     or (result.size == findings.size + 1 and result.last() == explanation)
@@ -73,7 +76,10 @@ pub fn settle(tree: Tree, take findings: List<Finding>, explanation: Finding?) -
       or (finding.reason is :unmatched_hard_link and result[at].reason is :outside_hard_link)
   }
 
-  // Nothing else lessens the charge.
+  claim if verdicts.allow_fingerprint(result) { result == findings }
+
+  // A change or a lack of time rules the charge out, and in a whole tree nothing else does.
+  claim if has_no_conclusion(findings) { has_no_doubtful_charge(result) }
   claim if tree.is_complete() and result.any(finding => finding.reason is :unmatched_hard_link) {
     result.any(finding => finding.reason is :changed | :out_of_time)
   }

@@ -4,28 +4,12 @@ import unix { Metadata }
 import ./acls
 import ./hard_links { has_every_name }
 import ./trees { Entry, Id, Tree, top }
-import ./verdicts { Finding, can_all_be_approved, has_no_mismatch }
+import ./verdicts { Finding, can_all_be_approved, has_no_conclusion }
 
 const set_id_bits = 0o6000
 const sticky_bit = 0o1000
 const world_writable_bit = 0o0002
 const bytes_per_block = 512
-
-pub spec fn has_no_hazard(tree: Tree, max_holes: Int) -> Bool {
-  every node in tree.nodes {
-    is_ordinary(node.entry, max_holes) and has_every_name(tree, node.entry.metadata)
-  }
-}
-
-spec fn is_ordinary(entry: Entry, max_holes: Int) -> Bool {
-  Metadata { kind, mode, size, blocks, .. } = entry.metadata
-  not entry.has_capabilities and entry.acls.all(acl => acl is :harmless) and match kind {
-    :file => (mode & 0o7002) == 0 and size <= blocks * 512 + max_holes
-    :folder => (mode & 0o7002) == 0
-    :link => true
-    else => false
-  }
-}
 
 // What an upload has to meet even if a moderator approved it.
 pub spec fn has_no_grave_hazard(tree: Tree, max_holes: Int) -> Bool {
@@ -43,16 +27,26 @@ spec fn is_tolerable(entry: Entry, max_holes: Int) -> Bool {
   }
 }
 
+// What else it has to meet without an approval: no file or folder is setuid, setgid, sticky or
+// world-writable.
+pub spec fn has_ordinary_modes(tree: Tree) -> Bool {
+  every node in tree.nodes { has_ordinary_mode(node.entry) }
+}
+
+spec fn has_ordinary_mode(entry: Entry) -> Bool {
+  entry.metadata.kind is :link or (entry.metadata.mode & 0o7002) == 0
+}
+
 // `max_holes` is how many bytes may be missing from the disk, which a plain copy would fill in.
 pub fn find(tree: Tree, max_holes: Int) -> List<Finding> {
-  claim if result.is_empty() { has_no_hazard(tree, max_holes) }
   claim if can_all_be_approved(result) { has_no_grave_hazard(tree, max_holes) }
-  claim has_no_mismatch(result)
+  claim if result.is_empty() { has_ordinary_modes(tree) }
+  claim has_no_conclusion(result)
 
   var findings = List<Finding>()
   for id, node in tree.nodes {
     invariant if findings.is_empty() {
-      every seen in tree.nodes[..id] { is_ordinary(seen.entry, max_holes) }
+      every seen in tree.nodes[..id] { has_ordinary_mode(seen.entry) }
     }
 
     invariant if can_all_be_approved(findings) {
@@ -75,8 +69,8 @@ table special_kind(kind: FileKind) -> Str? {
 }
 
 fn find_in_entry(entry: Entry, at: Id, max_holes: Int) -> List<Finding> {
-  claim if result.is_empty() { is_ordinary(entry, max_holes) }
   claim if can_all_be_approved(result) { is_tolerable(entry, max_holes) }
+  claim if result.is_empty() { has_ordinary_mode(entry) }
 
   Metadata { kind, mode, .. } = entry.metadata
   var findings = List<Finding>()

@@ -5,7 +5,7 @@ import ./budgets { Budgets, Deadline, OutOfTime }
 import ./changes
 import ./fingerprints { Fingerprint, Request }
 import ./handles { Upload }
-import ./hard_links
+import ./hard_links { Explanation }
 import ./hazards
 import ./install { InstallFolder }
 import ./links
@@ -24,6 +24,8 @@ pub data Policy {
 
 pub data Inspection { tree: Tree, findings: List<Finding>, fingerprint: Fingerprint? }
 
+// The upload was watched, and neither a second look at all of `tree` nor the watches after it
+// showed a change.
 spec fn held_still(tree: Tree) -> Bool {
   watching.start returned :watched(_)
     and (any changes.recheck(_, rechecked, _, _) returned none { identical(rechecked, tree) })
@@ -33,30 +35,24 @@ spec fn held_still(tree: Tree) -> Bool {
 // Fails only if the upload's own folder can't be read.
 pub fn inspect(path: Path, policy: Policy) -> Inspection {
   claim if succeeds { walking.is_within(result.tree, policy.budgets) }
-  claim if succeeds and result.findings.is_empty() {
-    walking.is_fully_listed(result.tree)
-      and walking.has_every_acl(result.tree)
-      and hazards.has_no_hazard(result.tree, policy.max_holes)
-      and lookup.every_link_stays_inside(result.tree, policy.install)
+  claim if succeeds { hard_links.has_no_doubtful_charge(result.findings) }
+
+  // An upload is only clean, or given a fingerprint, if it was seen whole, in time and unchanged.
+  claim if succeeds and (result.findings.is_empty() or result.fingerprint is not none) {
+    walking.is_fully_listed(result.tree) and Deadline.check never failed and held_still(result.tree)
   }
 
-  claim if succeeds and result.findings.is_empty() { Deadline.check never failed }
-  claim if succeeds and result.findings.is_empty() {
-    watching.start returned :watched(_)
-      and handles.first_change returned none
-      and any changes.recheck(_, rechecked, _, _) returned none {
-        identical(rechecked, result.tree)
-      }
-  }
-
-  // Whatever an approval by hand lets through is still free of what's never accepted.
+  // What an accepted upload has to meet even with an approval, and then what else without one.
   claim if succeeds and verdicts.can_all_be_approved(result.findings) {
     walking.has_every_acl(result.tree)
       and hazards.has_no_grave_hazard(result.tree, policy.max_holes)
       and links.stay_inside_unless_found(result.tree, policy.install, result.findings)
   }
 
-  claim if succeeds { hard_links.has_no_doubtful_charge(result.findings) }
+  claim if succeeds and result.findings.is_empty() {
+    hazards.has_ordinary_modes(result.tree)
+      and lookup.every_link_stays_inside(result.tree, policy.install)
+  }
 
   // With an expected fingerprint, no other upload is accepted, and only another is charged with it.
   claim if succeeds and result.findings.is_empty() and policy.request?.expected is some(expected) {
@@ -70,37 +66,31 @@ pub fn inspect(path: Path, policy: Policy) -> Inspection {
         and actual != expected)
   }
 
-  // A fingerprint that was asked for is missing just when a reason says why.
+  // A fingerprint that was asked for is missing just when a reason says why, and is this tree's.
   claim if succeeds and policy.request is not none {
     (result.fingerprint is not none)
       == result.findings.all(finding => finding.reason.allows_fingerprint)
   }
 
-  // It was read from the whole tree, in time, and before a second look that found no change.
-  claim if succeeds and result.fingerprint is not none { walking.is_fully_listed(result.tree) }
-  claim if succeeds and result.fingerprint is not none { Deadline.check never failed }
   claim if succeeds and result.fingerprint is some(given) {
     any fingerprints.read(_, hashed, _) returned answer {
       identical(hashed, result.tree) and answer == given
     }
   }
 
-  claim if succeeds and result.fingerprint is not none { held_still(result.tree) }
-  claim before fingerprints.read { changes.recheck never called }
-
-  // Contents are only read on request, within the byte budget, and with no reason to reject.
+  // Contents are read in one pass, on request, within the byte budget and before the second look.
+  // By then there's no reason to reject, nor a missing name that could become one.
   claim never uses Fs.read except [fingerprints.read]
   claim fingerprints.read.calls.size <= 1
   claim before fingerprints.read(_, hashed, _) {
-    policy.request is some(request) and fingerprints.bytes_in(hashed.nodes) <= request.max_bytes
-  }
-
-  claim before fingerprints.read {
-    any links.judge(_, _, _, found) returned _ {
-      found.all(
-        finding => not finding.reason.rejects and finding.reason is not :unmatched_hard_link
-      )
-    }
+    policy.request is some(request)
+      and fingerprints.bytes_in(hashed.nodes) <= request.max_bytes
+      and changes.recheck never called
+      and any links.judge(_, _, _, found) returned _ {
+        found.all(
+          finding => not finding.reason.rejects and finding.reason is not :unmatched_hard_link
+        )
+      }
   }
 
   // Stamps are compared with a time from before the upload was first looked at.
@@ -116,15 +106,11 @@ pub fn inspect(path: Path, policy: Policy) -> Inspection {
       and after Watch.add returned _ { Upload.check_in_place returned _ }
   }
 
-  // The watches span the walk and the recheck.
-  claim before walking.walk { watching.start returned _ }
+  // The walk waits for every watch, and for the disk's clock to tick.
   claim before handles.watch { walking.walk never called }
-  claim if succeeds and result.findings.is_empty() {
-    after changes.recheck returned _ { handles.first_change returned none }
-  }
-
   claim before walking.walk {
-    any changes.settling_time returned wait { Deadline.sleep(_, wait) returned _ }
+    watching.start returned _
+      and any changes.settling_time returned wait { Deadline.sleep(_, wait) returned _ }
   }
 
   conclude(gather(path, policy), policy)
@@ -134,7 +120,7 @@ pub fn inspect(path: Path, policy: Policy) -> Inspection {
 data Evidence {
   tree: Tree,
   findings: List<Finding> = [],      // from the walk, the entries' metadata and the links
-  explanation: Finding? = none,      // a change during the walk, if a hard link is missing a name
+  explanation: Explanation? = none,  // a change during the walk, if a hard link is missing a name
   fingerprint: Fingerprint? = none,  // as it was read, whether or not the upload then held still
   unread: Finding? = none,           // what ended the reading early
   objection: Finding? = none,        // the second look's, or else the watches'
@@ -143,6 +129,10 @@ data Evidence {
 
 // Makes every pass over the upload, and leaves what's reported to `conclude`.
 fn gather(path: Path, policy: Policy) -> Evidence {
+  claim if succeeds { verdicts.has_no_conclusion(result.findings) }
+  claim if succeeds and result.unread is some(found) { verdicts.is_obstacle(found) }
+  claim if succeeds and result.objection is some(found) { verdicts.is_obstacle(found) }
+
   deadline = Deadline.after(policy.budgets.time)
   started = FileTime.of(Clock.now())
   upload = Upload.open(path)
@@ -157,6 +147,12 @@ fn gather(path: Path, policy: Policy) -> Evidence {
   } catch OutOfTime(_) {
     evidence.is_late = true
   }
+
+  prove if not evidence.is_late and verdicts.allow_fingerprint(evidence.findings) {
+    walking.is_fully_listed(evidence.tree) and walking.has_every_acl(evidence.tree)
+  }
+
+  prove verdicts.has_no_conclusion(evidence.findings)
 
   // This is quick, so it's done even when time has run out: padding shouldn't hide what was seen.
   evidence.judge_metadata(policy)
@@ -180,6 +176,10 @@ fn gather(path: Path, policy: Policy) -> Evidence {
 }
 
 fn Evidence.judge_metadata(edit self, policy: Policy) {
+  claim if policy.request is some(request) and verdicts.allow_fingerprint(@findings) {
+    fingerprints.bytes_in(@tree.nodes) <= request.max_bytes
+  }
+
   @findings.append(hazards.find(@tree, policy.max_holes))
   if policy.request is some(request)
       and fingerprints.check_size(@tree, request.max_bytes) is some(found) {

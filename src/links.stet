@@ -4,7 +4,7 @@ import ./install { InstallFolder }
 import ./lookup
 import ./resolving { Resolver, Route, is_right, max_hops }
 import ./trees { Id, Tree }
-import ./verdicts { Finding, Reason, has_no_mismatch }
+import ./verdicts { Finding, Reason, has_no_conclusion }
 
 // Reading the clock costs more than following a name.
 const polls_per_check = 4096
@@ -24,9 +24,8 @@ pub spec fn stay_inside_unless_found(
 pub fn judge(tree: Tree, install: InstallFolder, deadline: Deadline, edit findings: List<Finding>) {
   claim findings.size >= old findings.size
   claim every finding in old findings { findings.has(finding) }
-  claim if has_no_mismatch(old findings) { has_no_mismatch(findings) }
+  claim if has_no_conclusion(old findings) { has_no_conclusion(findings) }
   claim if succeeds { Deadline.check never failed }
-  claim if succeeds and findings.is_empty() { lookup.every_link_stays_inside(tree, install) }
   claim if succeeds { stay_inside_unless_found(tree, install, findings) }
 
   var resolver = Resolver(tree, install)

@@ -44,9 +44,15 @@ pub data Finding {
   via: List<Id> = [],  // for a link, the first few others that it passes through
 }
 
-// Only the comparison of two fingerprints may find a mismatch.
-pub spec fn has_no_mismatch(findings: [Finding]) -> Bool {
-  findings.all(finding => finding.reason is not :unexpected)
+// No pass over the upload gives these two reasons. They're only concluded once all else is known.
+pub spec fn has_no_conclusion(findings: [Finding]) -> Bool {
+  findings.all(finding => finding.reason is not :unexpected | :outside_hard_link)
+}
+
+// All that the walk, the reading, the second look and the watches may find. It rules out a
+// fingerprint, and is no conclusion.
+pub spec fn is_obstacle(finding: Finding) -> Bool {
+  not finding.reason.allows_fingerprint and finding.reason is not :outside_hard_link
 }
 
 // An open ACL can't be. It isn't in the fingerprint, so it may have come after the moderator

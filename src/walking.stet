@@ -4,7 +4,7 @@ import system { FsError }
 import ./budgets { Budgets, Deadline, had_time }
 import ./handles { Mount }
 import ./trees { Entry, Id, Tree, top }
-import ./verdicts { Finding }
+import ./verdicts { Finding, is_obstacle }
 
 // An open folder, with the names in it that haven't been examined yet, the next one last.
 type Visit { id: Id, folder: Folder, names: List<List<u8>>, is_whole: Bool }
@@ -39,9 +39,7 @@ pub spec fn has_every_acl(tree: Tree) -> Bool {
   }
 }
 
-spec fn all_rule_out_fingerprint(findings: [Finding]) -> Bool {
-  findings.all(finding => not finding.reason.allows_fingerprint)
-}
+spec fn are_obstacles(findings: [Finding]) -> Bool { findings.all(finding => is_obstacle(finding)) }
 
 spec fn Walk.keeps_to_budgets(self, tree: Tree) -> Bool {
   waiting = @visits.sum(visit => visit.names.size)
@@ -76,7 +74,7 @@ pub fn walk(
   claim is_within(tree, budgets)
   claim if succeeds { Deadline.check never failed }
   claim if succeeds and findings.is_empty() { is_fully_listed(tree) and has_every_acl(tree) }
-  claim if (old findings).is_empty() { all_rule_out_fingerprint(findings) }
+  claim if (old findings).is_empty() { are_obstacles(findings) }
   claim before Walk.advance {
     after Walk.advance returned _ { had_time(deadline) }
   }
@@ -103,7 +101,7 @@ fn Walk.advance(edit self, edit tree: Tree, edit findings: List<Finding>) {
   proved require @keeps_to_budgets(tree) and if findings.is_empty() { @leaves_nothing_out(tree) }
   claim @budgets == old @budgets and @keeps_to_budgets(tree)
   claim if succeeds and findings.is_empty() { @leaves_nothing_out(tree) }
-  claim if all_rule_out_fingerprint(old findings) { all_rule_out_fingerprint(findings) }
+  claim if are_obstacles(old findings) { are_obstacles(findings) }
 
   edit visit = @visits[@visits.size - 1]
   name = visit.names.pop() else {

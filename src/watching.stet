@@ -8,7 +8,7 @@ import unix { Watcher }
 import ./budgets { Budgets, Deadline, OutOfTime, had_time }
 import ./handles { Upload }
 import ./trees { Entry, Tree, top }
-import ./verdicts { Finding }
+import ./verdicts { Finding, is_obstacle }
 
 pub type Coverage = watched(Watches) | unwatched(FsError)
 
@@ -48,7 +48,7 @@ pub fn start(upload: Upload, budgets: Budgets, deadline: Deadline) -> Coverage {
 
 pub fn Coverage.objection(self, tree: Tree) -> Finding? {
   claim if result is none { self is :watched(_) and handles.first_change returned none }
-  claim if result is some(found) { not found.reason.allows_fingerprint }
+  claim if result is some(found) { is_obstacle(found) }
 
   match self {
     :watched(watches) => watches.first_change(tree) catch cause { unwatched(cause) }
