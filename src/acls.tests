@@ -3,11 +3,9 @@ import file_details
 import io
 import system { Disks, FakeDisk, OpenFile }
 import unix { FakeWatch }
-import ./budgets { Budgets }
 import ./handles
-import ./inspection { Inspection, Policy }
-import ./report
-import ./samples
+import ./inspection { Inspection }
+import ./samples { policy, reported }
 
 with Fs, Disk, FileInfo, FileControl, Disks = FakeDisk.new(), Watch = FakeWatch.new()
 
@@ -76,28 +74,21 @@ fn set_default_acl(path: Path, acl: Str) {
   set_attribute(path, "system.posix_acl_default", encode(acl))
 }
 
-fn inspect() -> Inspection {
-  budgets = Budgets { depth: 9, entries: 99, time: 1m }
-  policy = Policy { install: samples.install_folder(), budgets, max_holes: 0 }
-  with FileInfo = DiskWithAcls {} { inspection.inspect("up", policy) }
-}
-
-fn reported() -> List<Text> {
-  Inspection { tree, findings, .. } = inspect()
-  report.render(tree, findings).lines().map(line => copy line.trim())
+fn inspected() -> Inspection {
+  with FileInfo = DiskWithAcls {} { inspection.inspect("up", policy()) }
 }
 
 test "an ACL that lets another user write goes to review, unless its mask forbids that" {
   Fs.write_file("up/run.sh", "")
   set_acl("up/run.sh", "u::rwx,u:33:rwx,g::r-x,m::r-x,o::r-x")
-  expect reported() == ["accept"]
+  expect reported(inspected()) == ["accept"]
 
   set_acl("up/run.sh", "u::rwx,u:33:rwx,g::r-x,m::rwx,o::r-x")
-  expect reported() == ["review", `review: ACL lets others write: "run.sh"`]
+  expect reported(inspected()) == ["review", `review: ACL lets others write: "run.sh"`]
 
   io.make_folders("up/cache")
   set_default_acl("up/cache", "u::rwx,g::rwx,o::rwx")
-  expect reported() == ["review", `review: ACL lets others write: "cache", and 1 more`]
+  expect reported(inspected()) == ["review", `review: ACL lets others write: "cache", and 1 more`]
 }
 
 const open_acl = "u::rwx,g::r-x,g:50:rwx,m::rwx,o::r-x"
@@ -107,7 +98,7 @@ test "an open ACL hides no other reason, and is listed after an unusual mode" {
   file_details.chmod("up/f", 0o666)
   set_acl("up/f", open_acl)
   set_attribute("up/f", "security.capability", "")
-  expect reported() == [
+  expect reported(inspected()) == [
     "reject",
     `reject: file with capabilities: "f"`,
     `review: unusual mode: "f" (mode 0666)`,
@@ -118,14 +109,14 @@ test "an open ACL hides no other reason, and is listed after an unusual mode" {
 test "a disk that keeps no ACLs is no objection" {
   Fs.write_file("up/a/f", "")
   for _ in 0..5 { FileInfo.get_attribute.answer_next(:failed(:unsupported)) }
-  expect reported() == ["accept"]
+  expect reported(inspected()) == ["accept"]
 }
 
 test "an entry whose ACLs can't be read counts once, and the rest is still judged" {
   Fs.write_file("up/a/f", "")
   set_attribute("up/a/f", "security.capability", "")
   for _ in 0..5 { FileInfo.get_attribute.answer_next(:failed(:denied)) }
-  expect reported() == [
+  expect reported(inspected()) == [
     "reject",
     `reject: file with capabilities: "a/f"`,
     `review: couldn't be examined: "." (access is denied), and 2 more`,
@@ -137,7 +128,7 @@ test "one of a folder's ACLs is judged even if the other isn't understood" {
   kind = each(Kind.all)
   for other in Kind.all { set_attribute("up", other.attribute, encode(open_acl)) }
   set_attribute("up", kind.attribute, "junk")
-  expect reported() == [
+  expect reported(inspected()) == [
     "review",
     `review: couldn't be examined: "." (its ACL isn't understood)`,
     `review: ACL lets others write: "."`,
@@ -226,7 +217,7 @@ test "whatever ACLs an upload has, the entries that others can write to are foun
     }
   }
 
-  Inspection { tree, findings, .. } = inspect()
+  Inspection { tree, findings, .. } = inspected()
   expect findings.map(finding => tree.path(finding.at).utf8_lossy()) == open_paths.keys().sorted()
   expect findings.all(finding => finding.reason.title == "ACL lets others write")
 }

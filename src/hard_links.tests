@@ -5,10 +5,9 @@ import sim
 import system { At, Disks, FakeDisk, FileKind }
 import tasks
 import unix { FakeWatch }
-import ./budgets { Budgets }
 import ./hazards
-import ./inspection { Policy }
-import ./samples { entry, folder, plain, tree_of }
+import ./inspection
+import ./samples { entry, folder, plain, policy, reasons_of, tree_of }
 import ./trees { Entry }
 import ./verdicts { Reason }
 
@@ -90,11 +89,7 @@ DiskSpy is FileInfo {
 }
 
 fn reasons() -> List<Reason> {
-  budgets = Budgets { depth: 9, entries: 99, time: 1m }
-  policy = Policy { install: samples.install_folder(), budgets, max_holes: 0 }
-  with FileInfo = DiskSpy {} {
-    inspection.inspect("up", policy).findings.map(finding => finding.reason)
-  }
+  with FileInfo = DiskSpy {} { reasons_of(inspection.inspect("up", policy())) }
 }
 
 const most_turns = 40

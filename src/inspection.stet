@@ -22,7 +22,7 @@ pub data Policy {
   request: Request? = none,  // for a fingerprint. Without one, no contents are read
 }
 
-pub data Inspection { tree: Tree, findings: List<Finding>, fingerprint: Fingerprint? }
+pub data Inspection { tree: Tree, findings: List<Finding>, fingerprint: Fingerprint? = none }
 
 // The upload was watched, and neither a second look at all of `tree` nor the watches after it
 // showed a change.

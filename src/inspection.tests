@@ -3,49 +3,37 @@ import file_details
 import io
 import system { Disks, FakeDisk }
 import unix { FakeWatch }
-import ./report
-import ./samples
+import ./samples { policy, reasons_of, reported }
 
 with Fs, Disk, FileInfo, FileControl, Disks = FakeDisk.new(), Watch = FakeWatch.new()
-
-fn policy(depth: Size = 9, entries: Size = 99, time: Duration = 1m) -> Policy {
-  Policy {
-    install: samples.install_folder(),
-    budgets: Budgets { depth, entries, time },
-    max_holes: 1 << 20,
-  }
-}
 
 // Makes an upload of 5 entries, 3 deep, with a folder beside it that it has no business in.
 fn make_upload() {
   for path in ["up/a/b/c", "up/a/d", "up/e", "outside/secret"] { Fs.write_file(path, "text") }
 }
 
-fn reported(limits: Policy = policy()) -> List<Text> {
-  Inspection { tree, findings, .. } = inspect("up", limits)
-  report.render(tree, findings).lines().map(line => copy line.trim())
-}
+fn inspected(limits: Policy = policy()) -> Inspection { inspect("up", limits) }
 
 test "an upload that just fits its budgets is accepted" {
   make_upload()
-  expect reported(policy(depth: 3, entries: 5)) == ["accept"]
+  expect reported(inspected(policy(depth: 3, entries: 5))) == ["accept"]
   expect Fs.open_count() == 0
 }
 
 test "an upload that exhausts a budget goes to review" {
   make_upload()
-  expect reported(policy(depth: 2))
+  expect reported(inspected(policy(depth: 2)))
     == ["review", `review: depth budget exhausted: "a/b" (the limit is 2)`]
-  expect reported(policy(entries: 4))
+  expect reported(inspected(policy(entries: 4)))
     == ["review", `review: entry budget exhausted: "a/b" (the limit is 4)`]
-  expect reported(policy(time: 0s))
+  expect reported(inspected(policy(time: 0s)))
     == ["review", `review: time budget exhausted: "." (the limit is 0s)`]
 }
 
 test "the walk keeps to any budgets, and says when it left something out" {
   make_upload()
   (depth, entries) = (each(0..5), each(0..7))
-  Inspection { tree, findings, .. } = inspect("up", policy(depth, entries))
+  Inspection { tree, findings, .. } = inspected(policy(depth, entries))
 
   expect tree.nodes.size - 1 <= entries and tree.nodes.all(node => node.depth <= depth)
   expect findings.is_empty() == (depth >= 3 and entries >= 5)
@@ -54,7 +42,7 @@ test "the walk keeps to any budgets, and says when it left something out" {
 
 test "a huge folder isn't listed to its end" {
   for number in 0..2000 { Fs.write_file("up/{number}", "") }
-  expect inspect("up", policy(entries: 3)).tree.nodes.size == 4
+  expect inspected(policy(entries: 3)).tree.nodes.size == 4
   expect FileInfo.read_names.calls.size <= 4
   expect FileInfo.read_names.calls.all(call => call.result != :ok([]))
 }
@@ -62,19 +50,20 @@ test "a huge folder isn't listed to its end" {
 test "a folder that can't be read goes to review" {
   make_upload()
   file_details.chmod("up/a/b", 0)
-  expect reported() == ["review", `review: couldn't be examined: "a/b" (access is denied)`]
+  expect reported(inspected())
+    == ["review", `review: couldn't be examined: "a/b" (access is denied)`]
 }
 
 test "a file with capabilities is rejected" {
   Fs.write_file("up/ping", "")
   FileInfo.read_attributes.answer_next(:ok(["user.note".bytes, "security.capability".bytes]))
-  expect reported() == ["reject", `reject: file with capabilities: "ping"`]
+  expect reported(inspected()) == ["reject", `reject: file with capabilities: "ping"`]
 }
 
 test "a file that can't be opened is still judged by its mode" {
   Fs.write_file("up/run", "")
   file_details.chmod("up/run", 0o4111)
-  expect reported() == [
+  expect reported(inspected()) == [
     "reject",
     `reject: setuid or setgid file: "run" (mode 4111)`,
     `review: couldn't be examined: "run" (access is denied)`,
@@ -84,43 +73,43 @@ test "a file that can't be opened is still judged by its mode" {
 test "an upload that can't be watched, or whose changes were lost, goes to review" {
   make_upload()
   Watch.read.answer_next(:ok([unix.Change { id: -1, kind: :events_lost }]))
-  expect reported() == ["review", `review: changed during inspection: "."`]
+  expect reported(inspected()) == ["review", `review: changed during inspection: "."`]
 
   Fs.max_watches = 2
-  expect inspect("up", policy()).findings.map(finding => finding.reason) == [:unwatched]
+  expect reasons_of(inspected()) == [:unwatched]
 }
 
 test "a read of the watches that fails or is cut short doesn't count as quiet" {
   make_upload()
   Watch.read.answer_next(each(:failed(:other), :malformed))
-  expect inspect("up", policy()).findings.map(finding => finding.reason) == [:unwatched]
+  expect reasons_of(inspected()) == [:unwatched]
 
   Watch.read.answer_next(:canceled)
   Watch.read.answer_next(:ok([unix.Change { id: -1, kind: :events_lost }]))
-  expect reported() == ["review", `review: changed during inspection: "."`]
+  expect reported(inspected()) == ["review", `review: changed during inspection: "."`]
 }
 
 test "a writer who leaves no stamp, and is gone before the walk, is still noticed" {
   make_upload()
   FakeWatch.new().after(10ms, :closed_after_write, "up/a/b/c")
-  expect reported() == ["review", `review: changed during inspection: "a/b/c"`]
+  expect reported(inspected()) == ["review", `review: changed during inspection: "a/b/c"`]
 }
 
 test "a file goes to review unless Linux says that it has no writer" {
   make_upload()
   FileInfo.has_writer_in.answer_next(:yes)
-  expect reported() == ["review", `review: still open for writing: "a/b/c"`]
+  expect reported(inspected()) == ["review", `review: still open for writing: "a/b/c"`]
 
   FileInfo.has_writer_in.answer_next(:unknown)
-  expect reported()
+  expect reported(inspected())
     == ["review", `review: couldn't be watched for changes: "a/b/c" (its writers can't be seen)`]
 }
 
 test "a mount is rejected, and isn't entered" {
   make_upload()
   Fs.mount("up/a")
-  expect reported() == ["reject", `reject: mount point: "a"`]
-  expect inspect("up", policy()).tree.nodes.size == 3
+  expect reported(inspected()) == ["reject", `reject: mount point: "a"`]
+  expect inspected().tree.nodes.size == 3
 }
 
 // Gives every folder but the top one another mount's id. Its device stays the same.
@@ -140,9 +129,9 @@ BindMounts is FileInfo {
 test "a bind mount on the same device is rejected, and isn't entered" {
   make_upload()
   with FileInfo = BindMounts { top_inode: handles.metadata_at("up").inode } {
-    expect reported() == ["reject", `reject: mount point: "a"`]
+    expect reported(inspected()) == ["reject", `reject: mount point: "a"`]
     expect Watch.add.calls.size == 1
-    expect inspect("up", policy()).tree.nodes.size == 3
+    expect inspected().tree.nodes.size == 3
   }
 }
 
@@ -159,7 +148,7 @@ test "an upload isn't accepted if any one call to the disk fails" {
   make_upload()
   call = each(0..=99)
   Fs.failing_calls = [call]
-  is_accepted = inspect("up", policy()).findings.is_empty() catch _ { false }
+  is_accepted = inspected().findings.is_empty() catch _ { false }
 
   has_failed = Fs.failing_calls.is_empty()
   expect is_accepted == not has_failed
@@ -171,7 +160,7 @@ test "a name that's swapped just before any lookup never leads outside" {
   make_upload()
   turn = each(0..=299)
   Fs.simulate_swap_attack("up", turn)
-  is_accepted = inspect("up", policy()).findings.is_empty()
+  is_accepted = inspected().findings.is_empty()
 
   expect is_accepted == not Fs.was_swapped()
   if turn == 299 { expect is_accepted }  // So no lookup was left out.
@@ -192,7 +181,7 @@ SlowDisk is Clock {
 test "whenever time runs out, the work stops within one entry" with Clock = SlowDisk {} {
   for number in 0..6 { Fs.write_file("up/{number}/file", "") }
   seconds = each(0..=99)
-  reasons = inspect("up", policy(time: 1s * seconds)).findings.map(finding => finding.reason)
+  reasons = reasons_of(inspected(policy(time: 1s * seconds)))
 
   // An entry takes up to two calls between checks, and the top folder always gets its two.
   expect disk_calls() <= max(seconds + 1, 2)
@@ -203,7 +192,7 @@ test "whenever time runs out, the work stops within one entry" with Clock = Slow
 test "what was seen before time ran out is still judged" with Clock = SlowDisk {} {
   for number in 0..20 { Fs.write_file("up/{number}", "") }
   file_details.chmod("up/0", 0o4755)
-  expect reported(policy(time: 57s)) == [
+  expect reported(inspected(policy(time: 57s))) == [
     "reject",
     `reject: setuid or setgid file: "0" (mode 4755)`,
     `review: time budget exhausted: "." (the limit is 57s)`,

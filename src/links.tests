@@ -1,30 +1,31 @@
 import clock { FakeClock }
 import ./budgets { OutOfTime }
-import ./report
-import ./samples { file, folder, install_folder, link, tree_of }
+import ./inspection { Inspection }
+import ./samples { file, folder, install_folder, link, reported, tree_of }
 import ./trees { Entry }
 
-fn reported(entries: [Entry], unlisted: Str = "", time: Duration = 1m) -> List<Text> {
+fn judged(entries: [Entry], unlisted: Str = "", time: Duration = 1m) -> Inspection {
   tree = tree_of(entries, unlisted)
   var findings = List<Finding>()
   judge(tree, install_folder(), Deadline.after(time), edit findings)
-  report.render(tree, findings).lines().map(line => copy line.trim())
+  Inspection { tree, findings }
 }
 
 test "links that stay inside are accepted" {
-  expect reported([file("a"), link("b", "a"), link("c", "/opt/chat/b")]) == ["accept"]
+  expect reported(judged([file("a"), link("b", "a"), link("c", "/opt/chat/b")])) == ["accept"]
 }
 
 test "an escape names the links that it needs" {
-  expect reported([folder("d"), link("d/up", ".."), link("y", "d/up"), link("x", "y/..")]) == [
-    "reject",
-    `reject: link leaves the add-on: "x" -> "y/..", through "y" -> "d/up", "d/up" -> ".."`,
-  ]
+  expect reported(judged([folder("d"), link("d/up", ".."), link("y", "d/up"), link("x", "y/..")]))
+    == [
+      "reject",
+      `reject: link leaves the add-on: "x" -> "y/..", through "y" -> "d/up", "d/up" -> ".."`,
+    ]
 }
 
 test "a link that leads nowhere goes to review" {
   entries = [folder("d"), link("a", "a"), link("b", "gone"), link("c", "d/x")]
-  expect reported(entries, unlisted: "d") == [
+  expect reported(judged(entries, unlisted: "d")) == [
     "review",
     `review: link to nothing: "b" -> "gone"`,
     `review: link loops, or passes through too many: "a" -> "a", through "a" -> "a"`,
@@ -33,15 +34,15 @@ test "a link that leads nowhere goes to review" {
 }
 
 test "a link that only arrives by way of a missing name goes to review" {
-  expect reported([file("a"), link("b", "gone/../a")])
+  expect reported(judged([file("a"), link("b", "gone/../a")]))
     == ["review", `review: link to nothing: "b" -> "gone/../a"`]
 }
 
 test "a chain of 40 links works in Linux, and one of 41 doesn't" {
   var entries: List<Entry> = [file("0")]
   for number in 1..=40 { entries.push(link("{number}", "{number - 1}")) }
-  expect reported(entries) == ["accept"]
-  expect reported(entries + [link("41", "40")])[0] == "review"
+  expect reported(judged(entries)) == ["accept"]
+  expect reported(judged(entries + [link("41", "40")]))[0] == "review"
 }
 
 const self_loop =
@@ -49,7 +50,7 @@ const self_loop =
 
 test "a link with .. anywhere after a loop leaves, wherever that might land" {
   target = each("loop/../../../etc/passwd", "loop/x/..", "loop/..", "/opt/chat/loop/./x//../x")
-  expect reported([link("loop", "loop"), link("secret", target)]) == [
+  expect reported(judged([link("loop", "loop"), link("secret", target)])) == [
     "reject",
     "reject: link leaves the add-on: \"secret\" -> \"{target}\", through \"loop\" -> \"loop\"",
     self_loop,
@@ -57,8 +58,8 @@ test "a link with .. anywhere after a loop leaves, wherever that might land" {
 }
 
 test "the loop may be the link's own, and the rest of it still only loops" {
-  expect reported([link("a", "a/../../etc/passwd")])[0] == "reject"
-  expect reported([link("a", "b/.."), link("b", "a")]) == [
+  expect reported(judged([link("a", "a/../../etc/passwd")]))[0] == "reject"
+  expect reported(judged([link("a", "b/.."), link("b", "a")])) == [
     "reject",
     `reject: link leaves the add-on: "a" -> "b/..", through "b" -> "a", "a" -> "b/.."`,
     `review: link loops, or passes through too many: "b" -> "a", through "a" -> "b/.."`,
@@ -67,22 +68,22 @@ test "the loop may be the link's own, and the rest of it still only loops" {
 
 test "a link with no .. after its loop goes to review" {
   target = each("loop/x", "new/../loop", "loop/...", "loop/..x")
-  expect reported([link("loop", "loop"), link("secret", target)])
+  expect reported(judged([link("loop", "loop"), link("secret", target)]))
     == ["review", "{self_loop}, and 1 more"]
 }
 
 test "a chain of over 40 links isn't a loop" {
   var entries: List<Entry> = [folder("0")]
   for number in 1..=50 { entries.push(link("{number}", "{number - 1}")) }
-  expect reported(entries + [link("x", "50/..")])[0] == "review"
+  expect reported(judged(entries + [link("x", "50/..")]))[0] == "review"
 }
 
 test "resolving keeps to the time budget" {
-  expect reported([link("a", ".")], time: 0s) fails OutOfTime {}
+  expect judged([link("a", ".")], time: 0s) fails OutOfTime {}
 }
 
 // This clock moves on by a millisecond each time that it's read.
 test "time can run out in the middle of one link" with Clock = FakeClock { step: 1 } {
-  expect reported([link("a", ".")], time: 5ms) == ["accept"]
-  expect reported([link("a", "./".repeat(25_000))], time: 5ms) fails OutOfTime {}
+  expect reported(judged([link("a", ".")], time: 5ms)) == ["accept"]
+  expect judged([link("a", "./".repeat(25_000))], time: 5ms) fails OutOfTime {}
 }

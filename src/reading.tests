@@ -4,10 +4,9 @@ import io
 import system { Disks, FakeDisk }
 import tasks
 import unix { FakeWatch }
-import ./budgets { Budgets }
 import ./fingerprints { Fingerprint, Request }
 import ./inspection { Inspection, Policy }
-import ./samples
+import ./samples { policy, reasons_of }
 import ./verdicts { Reason }
 
 with Fs, Disk, FileInfo, FileControl, Disks = FakeDisk.new(), Watch = FakeWatch.new()
@@ -17,24 +16,17 @@ fn make_upload() {
   for path in ["up/a/b", "up/a/c", "up/d"] { Fs.write_file(path, "text") }
 }
 
-fn policy(depth: Size = 9, entries: Size = 99, time: Duration = 1m, bytes: Int = 99) -> Policy {
-  Policy {
-    install: samples.install_folder(),
-    budgets: Budgets { depth, entries, time },
-    max_holes: 1 << 20,
-    request: Request { max_bytes: bytes },
-  }
-}
+const request = Request { max_bytes: 99 }
 
 // The reasons that were found, and whether there's a fingerprint.
-fn outcome(limits: Policy = policy()) -> (List<Reason>, Bool) {
-  Inspection { findings, fingerprint, .. } = inspection.inspect("up", limits)
-  (findings.map(finding => finding.reason), fingerprint is not none)
+fn outcome(limits: Policy = policy(request: request)) -> (List<Reason>, Bool) {
+  found = inspection.inspect("up", limits)
+  (reasons_of(found), found.fingerprint is not none)
 }
 
 test "contents are only read if a fingerprint was asked for" {
   make_upload()
-  expect outcome(Policy { ..policy(), request: none }) == ([], false)
+  expect outcome(policy(request: none)) == ([], false)
   expect Disk.read_at never called
 
   expect outcome() == ([], true)
@@ -43,9 +35,9 @@ test "contents are only read if a fingerprint was asked for" {
 
 test "an upload that wasn't seen whole has no fingerprint" {
   make_upload()
-  expect outcome(policy(depth: 1)) == ([:too_deep], false)
-  expect outcome(policy(entries: 3)) == ([:too_many_entries], false)
-  expect outcome(policy(time: 0s)) == ([:out_of_time], false)
+  expect outcome(policy(depth: 1, request: request)) == ([:too_deep], false)
+  expect outcome(policy(entries: 3, request: request)) == ([:too_many_entries], false)
+  expect outcome(policy(time: 0s, request: request)) == ([:out_of_time], false)
 
   file_details.chmod("up/d", 0)
   expect outcome() == ([:unreadable], false)
@@ -55,17 +47,19 @@ test "an upload may use all of its byte budget, and nothing is read of one that 
   make_upload()
   file_details.make_hard_link("up/d", "up/e")
   io.open_to_write("up/holes").resize(10)
-  expect outcome(policy(bytes: 25)) == ([:too_many_bytes], false)
+  expect outcome(policy(max_holes: 1 << 20, request: Request { max_bytes: 25 }))
+    == ([:too_many_bytes], false)
   expect Disk.read_at never called
 
-  expect outcome(policy(bytes: 26)) == ([], true)
+  expect outcome(policy(max_holes: 1 << 20, request: Request { max_bytes: 26 })) == ([], true)
   expect Disk.read_at.calls.sum(call => if call.result is :ok(size) { size } else { 0 }) == 26
 }
 
 test "the byte budget is judged on the files that were seen" {
   make_upload()
-  expect outcome(policy(depth: 1, bytes: 4)) == ([:too_deep], false)
-  expect outcome(policy(depth: 1, bytes: 3)) == ([:too_deep, :too_many_bytes], false)
+  expect outcome(policy(depth: 1, request: Request { max_bytes: 4 })) == ([:too_deep], false)
+  expect outcome(policy(depth: 1, request: Request { max_bytes: 3 }))
+    == ([:too_deep, :too_many_bytes], false)
 }
 
 test "nothing is read once there's a reason to reject" {
@@ -106,7 +100,7 @@ test "not being watched is reported if nothing else says why there's no fingerpr
 
   Fs.max_watches = 2
   expect outcome() == ([:unusual_mode, :unwatched], false)
-  expect outcome(Policy { ..policy(), request: none }) == ([:unusual_mode], false)
+  expect outcome(policy(request: none)) == ([:unusual_mode], false)
 
   file_details.chmod("up/d", 0o4755)
   expect outcome() == ([:set_id], false)
@@ -140,12 +134,12 @@ test "a name that's swapped just before any lookup is never read outside, or fin
   make_upload()
   turn = each(0..=299)
   Fs.simulate_swap_attack("up", turn)
-  Inspection { findings, fingerprint, .. } = inspection.inspect("up", policy())
+  Inspection { findings, fingerprint, .. } = inspection.inspect("up", policy(request: request))
 
   // This swap leaves no stamp and wakes no watch. So if it plants a world-writable folder before
   // the walk, the upload just has that folder, and holds still.
   if findings.map(finding => finding.reason) == [:unusual_mode] {
-    expect fingerprint == inspection.inspect("up", policy()).fingerprint
+    expect fingerprint == inspection.inspect("up", policy(request: request)).fingerprint
   } else {
     expect (fingerprint is none) == Fs.was_swapped()
   }
@@ -153,12 +147,10 @@ test "a name that's swapped just before any lookup is never read outside, or fin
   if turn == 299 { expect not Fs.was_swapped() }  // So no lookup was left out.
 }
 
-fn expecting(expected: Fingerprint) -> Policy {
-  Policy { ..policy(), request: Request { max_bytes: 99, expected } }
-}
+fn expecting(expected: Fingerprint) -> Policy { policy(request: Request { ..request, expected }) }
 
 fn approved() -> Fingerprint {
-  inspection.inspect("up", policy()).fingerprint else panic("it's whole and still")
+  inspection.inspect("up", policy(request: request)).fingerprint else panic("it's whole and still")
 }
 
 test "a match removes no reason, and a mismatch adds one" {

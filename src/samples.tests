@@ -1,8 +1,13 @@
-// Builds trees for tests that need no disk.
+// Builds the trees and policies that tests share, and words what they find.
 import system { FileKind, FileTime }
 import unix { Metadata }
+import ./budgets { Budgets }
+import ./fingerprints { Request }
+import ./inspection { Inspection, Policy }
 import ./install { InstallFolder }
+import ./report
 import ./trees { Entry, Tree, top }
+import ./verdicts { Reason }
 
 // The metadata of an ordinary entry.
 pub fn plain(kind: FileKind) -> Metadata {
@@ -54,4 +59,29 @@ pub fn tree_of(entries: [Entry], unlisted: Str = "") -> Tree {
   }
 
   tree
+}
+
+// By default, the budgets are ample for a test's upload, and no fingerprint is asked for.
+pub fn policy(
+  depth: Size = 9,
+  entries: Size = 99,
+  time: Duration = 1m,
+  max_holes: Int = 0,
+  request: Request? = none,
+) -> Policy {
+  Policy {
+    install: install_folder(),
+    budgets: Budgets { depth, entries, time },
+    max_holes,
+    request,
+  }
+}
+
+pub fn reasons_of(found: Inspection) -> List<Reason> {
+  found.findings.map(finding => finding.reason)
+}
+
+// The report's lines, without their indents.
+pub fn reported(found: Inspection) -> List<Text> {
+  report.render(found.tree, found.findings).lines().map(line => copy line.trim())
 }

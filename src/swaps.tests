@@ -3,9 +3,8 @@ import file_details
 import io
 import system { At, Disks, FakeDisk, OpenFile }
 import unix { FakeWatch, Metadata, Watcher }
-import ./budgets { Budgets }
-import ./inspection { Policy }
-import ./samples
+import ./inspection
+import ./samples { policy, reasons_of }
 import ./verdicts { Reason }
 
 with Fs, Disk, FileInfo, FileControl, Disks = FakeDisk.new(), Watch = FakeWatch.new()
@@ -26,10 +25,8 @@ fn make_upload_and_decoy() {
 }
 
 fn reasons(upload: Path) -> List<Reason> {
-  budgets = Budgets { depth: 9, entries: 99, time: 1m }
-  policy = Policy { install: samples.install_folder(), budgets, max_holes: 0 }
   with Watch = WatchSpy {}, FileInfo = DiskSpy {} {
-    inspection.inspect(upload, policy).findings.map(finding => finding.reason)
+    reasons_of(inspection.inspect(upload, policy()))
   }
 }
 
