@@ -2,12 +2,13 @@
 import file_details
 import io
 import sim
-import system { At, Disks, FakeDisk, FileKind }
+import system { Disks, FakeDisk, FileKind }
 import tasks
 import unix { FakeWatch }
 import ./hazards
-import ./inspection
+import ./inspection { Inspection }
 import ./samples { entry, folder, plain, policy, reasons_of, tree_of }
+import ./spies { Bystander, Contact, Cue, DiskSpy, Intruder, Step }
 import ./trees { Entry }
 import ./verdicts { Reason }
 
@@ -58,38 +59,22 @@ fn meddle(how: Meddling) {
   }
 }
 
-port Meddler {
-  take_turn()
-}
+// Changes the names once. Its turns are only those before a look.
+type Meddler { how: Meddling, cue: Cue }
 
-type OneChange { how: Meddling, turns_left: Int }
-
-OneChange is Meddler {
-  fn take_turn(edit self) {
-    if @turns_left == 0 {
+Meddler is Intruder {
+  fn take_turn(edit self, step: Step) {
+    if step is :before_look(_) and @cue.advance() {
       meddle(@how) catch _ { panic("the names are there") }
     }
-
-    @turns_left -= 1
   }
+
+  fn note(self, _contact: Contact, _reached: Metadata) {}
+  fn note_watch(self, _path: Path) {}
 }
 
-// Gives the meddler a turn before each look at a name.
-type DiskSpy {}
-
-DiskSpy is FileInfo {
-  forward stat_of, id_of, open_parent, read_folder, read_names, read_link_in, disk_space
-  forward get_attribute, read_attributes, check_access, has_writer_in, real_path_of
-  forward take_cause, forget_causes, are_new_files_private
-
-  fn stat(self, at: At, follow: Bool) -> FileInfo.stat {
-    Meddler.take_turn()
-    FileInfo.stat(at, follow)
-  }
-}
-
-fn reasons() -> List<Reason> {
-  with FileInfo = DiskSpy {} { reasons_of(inspection.inspect("up", policy())) }
+fn inspected() -> Inspection {
+  with FileInfo = DiskSpy {} { inspection.inspect("up", policy()) }
 }
 
 const most_turns = 40
@@ -116,15 +101,15 @@ fn reasons_despite(obstacle: Obstacle) -> List<Reason> {
     :nothing | :no_time => {}
   }
 
-  with Clock = HastyClock { runs_out: obstacle is :no_time } { reasons() }
+  with Clock = HastyClock { runs_out: obstacle is :no_time } { reasons_of(inspected()) }
 }
 
 test "an upload with no name outside is never rejected, however and whenever its names change" {
   make_upload()
   turn = each(0..=most_turns)
-  with Meddler = OneChange { how: each(Meddling.all), turns_left: turn } {
+  with Intruder = Meddler { how: each(Meddling.all), cue: Cue { turn } } {
     expect reasons_despite(each(Obstacle.all)).filter(reason => reason.rejects) == []
-    if turn == most_turns { expect Meddler.turns_left >= 0 }  // So no turn was left out.
+    if turn == most_turns { expect not Intruder.cue.has_come() }  // So no turn was left out.
   }
 }
 
@@ -144,28 +129,49 @@ StallingClock is Clock {
 
 // As in main, waits are cut off when time runs out. That's counted from `lead` before the
 // inspection starts, and the stall lasts until then.
-fn reasons_if_stalled_at(reading: Int, lead: Duration = 0s) -> List<Reason> {
+fn stalled_at(reading: Int, lead: Duration = 0s) -> Inspection {
   tasks.limit_waits(1m, () => {
     _ = tasks.sleep(lead)
-    with Clock = StallingClock { readings_left: reading, stall: 1m - lead } { reasons() }
+    with Clock = StallingClock { readings_left: reading, stall: 1m - lead } { inspected() }
   })
-}
-
-test "a name that's made mid-walk isn't taken for one outside if time runs out as the walk ends" {
-  make_upload()
-  with Meddler = OneChange { how: :link_early, turns_left: 15 } {
-    expect reasons_if_stalled_at(45) == [:unmatched_hard_link, :out_of_time]
-  }
 }
 
 const most_readings = 60
 
+// The walk has listed the folder a, and is about to examine the file in it.
+fn turn_inside_a() -> Int {
+  with Intruder = Bystander {} {
+    _ = inspected()
+    Intruder.steps.filter(step => step is :before_look(_)).find(:before_look("one"))
+      else panic("a/one is examined")
+  }
+}
+
+// The walk's last reading of the time, which is the first where a stall still leaves a whole tree.
+fn last_reading_of_walk() -> Int {
+  with Intruder = Bystander {} {
+    for reading in 0..=most_readings {
+      if stalled_at(reading).tree.is_complete() { return reading }
+    }
+  }
+
+  panic("the walk ends")
+}
+
+test "a name that's made mid-walk isn't taken for one outside if time runs out as the walk ends" {
+  make_upload()
+  (turn, reading) = (turn_inside_a(), last_reading_of_walk())
+  with Intruder = Meddler { how: :link_early, cue: Cue { turn } } {
+    expect reasons_of(stalled_at(reading)) == [:unmatched_hard_link, :out_of_time]
+  }
+}
+
 fn expect_no_rejection_when_stalled(lead: Duration) {
   make_upload()
   if each(false, true) { FileInfo.has_writer_in.answer_next(:yes) }
-  with Meddler = OneChange { how: each(Meddling.all), turns_left: each(0..=most_turns) } {
+  with Intruder = Meddler { how: each(Meddling.all), cue: Cue { turn: each(0..=most_turns) } } {
     reading = each(0..=most_readings)
-    found = reasons_if_stalled_at(reading, lead)
+    found = reasons_of(stalled_at(reading, lead))
     expect found.filter(reason => reason.rejects) == []
     if reading == most_readings { expect not found.has(:out_of_time) }  // So none was left out.
   }
@@ -176,7 +182,7 @@ test "an upload with no name outside is never rejected, whenever it changes and 
   expect_no_rejection_when_stalled(lead: 0s)
 }
 
-test "nor is it if waits are cut off before the inspection's own time runs out" {
+test "an upload with no name outside is never rejected if waits are cut off before its deadline" {
   set_time_limit(120s)
   expect_no_rejection_when_stalled(lead: 1s)
 }
@@ -184,8 +190,8 @@ test "nor is it if waits are cut off before the inspection's own time runs out" 
 test "a name outside is never accepted, whenever time runs out, and is rejected if it doesn't" {
   make_upload()
   file_details.make_hard_link("up/m", "beside")
-  with Meddler = OneChange { how: :link_early, turns_left: -1 } {
-    found = reasons_if_stalled_at(each(0..=most_readings), lead: each(0s, 1s))
+  with Intruder = Bystander {} {
+    found = reasons_of(stalled_at(each(0..=most_readings), lead: each(0s, 1s)))
     if found.has(:out_of_time) {
       expect found.filter(reason => reason.rejects) == []
     } else {
@@ -197,7 +203,7 @@ test "a name outside is never accepted, whenever time runs out, and is rejected 
 test "a name outside is rejected if nothing changes, whatever but time ends the second look" {
   make_upload()
   file_details.make_hard_link("up/m", "beside")
-  with Meddler = OneChange { how: :link_early, turns_left: -1 } {
+  with Intruder = Bystander {} {
     obstacle = each(Obstacle.all)
     found = reasons_despite(obstacle)
     if obstacle is :no_time {
@@ -212,8 +218,8 @@ test "a change only lessens the charge of a name outside, and never drops it" {
   make_upload()
   file_details.make_hard_link("up/m", "beside")
   file_details.chmod("up/0", 0o4755)
-  with Meddler = OneChange { how: each(Meddling.all), turns_left: each(0..=most_turns) } {
-    found = reasons()
+  with Intruder = Meddler { how: each(Meddling.all), cue: Cue { turn: each(0..=most_turns) } } {
+    found = reasons_of(inspected())
     expect found.has(:set_id)
     if found.has(:changed) {
       expect found.has(:unmatched_hard_link) and not found.has(:outside_hard_link)
@@ -221,6 +227,6 @@ test "a change only lessens the charge of a name outside, and never drops it" {
       expect found == [:set_id, :outside_hard_link]
     }
 
-    if Meddler.turns_left >= 0 { expect not found.has(:changed) }
+    if not Intruder.cue.has_come() { expect not found.has(:changed) }
   }
 }

@@ -1,10 +1,11 @@
 // Swaps a folder for a link in the middle of an inspection, and notes what the inspector reaches.
 import file_details
 import io
-import system { At, Disks, FakeDisk, OpenFile }
+import system { Disks, FakeDisk }
 import unix { FakeWatch, Metadata, Watcher }
 import ./inspection
 import ./samples { policy, reasons_of }
+import ./spies { Bystander, Contact, Cue, DiskSpy, Intruder, Step }
 import ./verdicts { Reason }
 
 with Fs, Disk, FileInfo, FileControl, Disks = FakeDisk.new(), Watch = FakeWatch.new()
@@ -46,27 +47,17 @@ fn replace_with_link(parent: Path, name: Str, target: Path) {
   file_details.make_symlink(target, "{parent}/{name}")
 }
 
-type Contact = examined | listed | watched
-
-port Attack {
-  take_turn()
-  note(contact: Contact, reached: Metadata)
-  note_watch(path: Path)
-}
-
 type Swapper {
   victim: Victim,
-  turns_left: Int,               // before the swap
+  cue: Cue,
   contacts: List<Contact> = [],  // the inspector's, with the decoy
 }
 
-Swapper is Attack {
-  fn take_turn(edit self) {
-    if @turns_left == 0 {
+Swapper is Intruder {
+  fn take_turn(edit self, _step: Step) {
+    if @cue.advance() {
       swap_for_link(@victim) catch _ { panic("the victim is there") }
     }
-
-    @turns_left -= 1
   }
 
   fn note(edit self, contact: Contact, reached: Metadata) {
@@ -78,49 +69,46 @@ Swapper is Attack {
   }
 }
 
-// Gives the attack a turn before and after each look at a name.
-type DiskSpy {}
-
-DiskSpy is FileInfo {
-  forward stat_of, id_of, open_parent, read_folder, read_link_in, disk_space
-  forward get_attribute, read_attributes, check_access, has_writer_in, real_path_of
-  forward take_cause, forget_causes, are_new_files_private
-
-  fn stat(self, at: At, follow: Bool) -> FileInfo.stat {
-    Attack.take_turn()
-    answer = FileInfo.stat(at, follow)
-
-    // Asking where the upload's own path leads is how a swap is noticed.
-    if at is :below(_, _) and answer is :ok(reached) { Attack.note(:examined, reached) }
-    Attack.take_turn()
-    answer
-  }
-
-  fn read_names(self, folder: OpenFile, start: Bool) -> FileInfo.read_names {
-    if FileInfo.stat_of(folder) is :ok(reached) { Attack.note(:listed, reached) }
-    FileInfo.read_names(folder, start)
-  }
-}
-
-// Gives it a turn after each watch.
+// Gives the intruder a turn after each watch.
 type WatchSpy {}
 
 WatchSpy is Watch {
   forward open, add_tree, remove, read, close
 
   fn add(self, watcher: Watcher, path: Path) -> Watch.add {
-    Attack.note_watch(path)
+    Intruder.note_watch(path)
     answer = Watch.add(watcher, path)
-    Attack.take_turn()
+    Intruder.take_turn(:after_watch)
     answer
   }
 }
 
+// The step at each turn of an inspection that nobody disturbs.
+fn rehearse() -> List<Step> {
+  with Intruder = Bystander {} {
+    expect reasons("hold/up") == []
+    copy Intruder.steps
+  }
+}
+
+// The top folder has been opened to be listed, and its path is about to be checked for its watch.
+fn turn_before_first_watch() -> Int {
+  steps = rehearse()
+  first_watch = steps.find(:after_watch) else panic("the upload is watched")
+  steps[..first_watch].find_last_where(step => step == :before_look("."))
+    else panic("its path is checked")
+}
+
+// The second look has just examined the last entry, and has yet to check the upload's path.
+fn turn_after_last_entry() -> Int {
+  rehearse().find_last_where(step => step == :after_look("d")) else panic("d is examined")
+}
+
 test "the watches don't follow a link that takes the upload's place" {
   make_upload_and_decoy()
-  with Attack = Swapper { victim: :upload, turns_left: 6 } {
+  with Intruder = Swapper { victim: :upload, cue: Cue { turn: turn_before_first_watch() } } {
     expect reasons("hold/up") == [:changed]
-    expect Attack.contacts == []
+    expect Intruder.contacts == []
   }
 }
 
@@ -130,30 +118,30 @@ test "whichever folder is swapped, and whenever, the inspector doesn't go on out
   make_upload_and_decoy()
   (victim, turn) = (each(Victim.all), each(1..=most_turns))
   upload: Path = if each(true, false) { "hold/up" } else { "hold/up/." }
-  with Attack = Swapper { victim, turns_left: turn } {
+  with Intruder = Swapper { victim, cue: Cue { turn } } {
     _ = reasons(upload) catch io.Error { reason: :changed, .. } {}
 
     // A watch takes a path, so a swap at or above the upload can divert the one that's being set.
-    is_one_stray_watch = victim is not :subfolder and Attack.contacts == [:watched]
-    if not is_one_stray_watch { expect Attack.contacts == [] }
-    if turn == most_turns { expect Attack.turns_left >= 0 }  // So no turn was left out.
+    is_one_stray_watch = victim is not :subfolder and Intruder.contacts == [:watched]
+    if not is_one_stray_watch { expect Intruder.contacts == [] }
+    if turn == most_turns { expect not Intruder.cue.has_come() }  // So no turn was left out.
   }
 }
 
 test "an upload that's replaced during its second look isn't accepted" {
   make_upload_and_decoy()
-  with Attack = Swapper { victim: :holding_folder, turns_left: 40 } {
+  with Intruder = Swapper { victim: :holding_folder, cue: Cue { turn: turn_after_last_entry() } } {
     expect reasons("hold/up") == [:changed]
-    expect Attack.turns_left < 0
+    expect Intruder.cue.has_come()
   }
 }
 
 test "whichever folder is swapped before the last look at the disk, the upload isn't accepted" {
   make_upload_and_decoy()
-  with Attack = Swapper { victim: each(Victim.all), turns_left: each(1..=most_turns) } {
+  with Intruder = Swapper { victim: each(Victim.all), cue: Cue { turn: each(1..=most_turns) } } {
     is_accepted = reasons("hold/up").is_empty() catch io.Error { reason: :changed, .. } { false }
 
     // The very last turn comes after that look.
-    if Attack.turns_left != -1 { expect is_accepted == (Attack.turns_left >= 0) }
+    if not Intruder.cue.was_latest_turn() { expect is_accepted == not Intruder.cue.has_come() }
   }
 }
