@@ -13,6 +13,34 @@ fn with_upload(scene: fn()) {
   scenarios.run(main, autostart: false, files: [("up/a/b", "1"), ("up/c", "2")], scene)
 }
 
+type DiskEdit =
+  | folder(Text)
+  | file(Path)  // an empty one
+  | mode(Path, Int)
+  | link(Path, target: Path)
+  | move_away(Text)  // a name in the working folder
+  | tamper(Tampering)
+
+// Edits the simulated machine's disk. The edits are data, since a closure's calls wouldn't go to
+// the disk that's provided here.
+fn edit_disk(edits: [DiskEdit]) {
+  main_host().edit_disk(disk => with Fs, Disk, FileInfo, FileControl = edit disk {
+    for change in edits {
+      match change {
+        :folder(path) => Fs.folders[path] = true
+        :file(path) => file_details.append(path, "", 0o644)
+        :mode(path, mode) => file_details.chmod(path, mode)
+        :link(path, target) => file_details.make_symlink(target, path)
+        :move_away(name) => {
+          here = io.Folder.open_to_edit(".")
+          expect FileControl.rename_new_in(here.handle, name, here.handle, "moved") is :done
+        }
+        :tamper(how) => tamper(how)
+      }
+    }
+  })
+}
+
 fn gate(arguments: Str) -> CommandResult { run_command("{arguments} --install-at /opt/chat") }
 
 test "the verdict is printed, and is the exit code" with scenarios {
@@ -197,12 +225,7 @@ const reviewed_fingerprint = "3bbc54ea7fd47a04e08d4a45e8bcd8364781b92bf0399f62a0
 // The upload has two reasons to review and, with "hi\n" as `text`, that fingerprint.
 fn with_reviewed(text: Str, scene: fn()) {
   with_script(text, () => {
-    main_host().edit_disk(disk => with Fs, Disk, FileInfo, FileControl = edit disk {
-      Fs.folders["up/cache"] = true
-      file_details.chmod("up/cache", 0o777)
-      file_details.make_symlink("cache/today", "up/log")
-    })
-
+    edit_disk([:folder("up/cache"), :mode("up/cache", 0o777), :link("up/log", "cache/today")])
     scene()
   })
 }
@@ -249,11 +272,11 @@ test "with no fingerprint, --approved answers exactly as --expect does" with sce
 
 test "an approval doesn't stand for a link that climbs after a loop" with scenarios {
   scenarios.run(main, autostart: false, () => {
-    main_host().edit_disk(disk => with Fs, Disk, FileInfo, FileControl = edit disk {
-      Fs.folders["up"] = true
-      file_details.make_symlink("loop", "up/loop")
-      file_details.make_symlink("loop/../../../etc/passwd", "up/secret")
-    })
+    edit_disk([
+      :folder("up"),
+      :link("up/loop", "loop"),
+      :link("up/secret", "loop/../../../etc/passwd"),
+    ])
 
     outcome = gate("up --approved bb8f1ccc755f41af0657a27a7d4a7ec0cf835f965beeed98e182c38ba5af16ca")
     through = `through "loop" -> "loop"`
@@ -269,11 +292,7 @@ test "an approval doesn't stand for a link that climbs after a loop" with scenar
 
 test "--list-all shows each entry that an approval stands for" with scenarios {
   scenarios.run(main, autostart: false, files: [("up/bin/run", "hi\n")], () => {
-    main_host().edit_disk(disk => with Fs, Disk, FileInfo, FileControl = edit disk {
-      Fs.folders["up/cache"] = true
-      file_details.chmod("up/cache", 0o777)
-      file_details.chmod("up/bin/run", 0o777)
-    })
+    edit_disk([:folder("up/cache"), :mode("up/cache", 0o777), :mode("up/bin/run", 0o777)])
 
     fingerprint = "7777c36084e87d94b3a06b57e6a6b8eb0f8ec1a357a2b896ef28215d4e394d08"
     for (option, exit_code, verdict, label) in [
@@ -407,12 +426,9 @@ table Oddity | title: Str                               | ending: Str {
 fn plant(oddity: Oddity, spot: Spot) {
   path = system.any_path("up/{spot.path}")
   match oddity {
-    :writable => {
-      file_details.append(path, "", 0o644)
-      file_details.chmod(path, 0o666)
-    }
-    :broken => file_details.make_symlink("gone", path)
-    :looping => file_details.make_symlink("/opt/chat/z", path)
+    :writable => edit_disk([:file(path), :mode(path, 0o666)])
+    :broken => edit_disk([:link(path, "gone")])
+    :looping => edit_disk([:link(path, "/opt/chat/z")])
   }
 }
 
@@ -429,10 +445,8 @@ test "whatever an approval stands for, the moderator was shown on a line of its 
 
   lines.push(`link loops, or passes through too many: "z" -> "z", through "z" -> "z"`)
   scenarios.run(main, autostart: false, files: [("up/a/z/plain", "")], () => {
-    main_host().edit_disk(disk => with Fs, Disk, FileInfo, FileControl = edit disk {
-      file_details.make_symlink("z", "up/z")
-      for spot, oddity in planted { plant(oddity, spot) }
-    })
+    edit_disk([:link("up/z", "z")])
+    for spot, oddity in planted { plant(oddity, spot) }
 
     moderated = gate("up --fingerprint --list-all").stdout
     (shown, ending) = moderated.cut_text("fingerprint: ")
@@ -518,26 +532,39 @@ fn tamper(how: Tampering) {
   }
 }
 
+// Runs the gate, and makes `edits` just before its call to the disk with that number. Returns its
+// result, and whether it got as far as that call. Until the disk's clock ticks, a change can't be
+// told from one made before the run, so by default the edits wait for that.
+fn gate_with_edits_at(
+  operation: Int,
+  arguments: Str,
+  edits: [DiskEdit],
+  waits_for_tick: Bool = true,
+) -> (CommandResult, Bool) {
+  began = Clock.monotonic()
+  (outcome, editing) = sim.pause_at_file_operation(
+    operation,
+    1m,
+    () => gate(arguments),
+    _ => {
+      if waits_for_tick and Clock.monotonic() - began < 10ms { _ = tasks.sleep(10ms) }
+      edit_disk(edits)
+    },
+  )
+
+  if operation == most_operations { expect editing is none }  // So no call was left out.
+  (outcome, editing is not none)
+}
+
 test "an upload that changes before any call to the disk isn't accepted" with scenarios {
   with_upload(() => {
-    (how, began) = (each(Tampering.all), Clock.monotonic())
+    how = each(Tampering.all)
     (operation, options) = (each(1..=most_operations), each("", " --fingerprint"))
-    (outcome, tampering) = sim.pause_at_file_operation(
-      operation,
-      1m,
-      () => gate("up{options}"),
-      _ => {
-        // Until the disk's clock ticks, a change can't be told from one made before the run.
-        if Clock.monotonic() - began < 10ms { _ = tasks.sleep(10ms) }
-        main_host()
-          .edit_disk(disk => with Fs, Disk, FileInfo, FileControl = edit disk { tamper(how) })
-      },
-    )
+    (outcome, was_changed) = gate_with_edits_at(operation, "up{options}", [:tamper(how)])
 
-    if operation == most_operations { expect tampering is none }  // So no call was left out.
-    expect (outcome.exit_code == 0) == (tampering is none)
-    expect outcome.stdout.contains("changed during inspection") == (tampering is not none)
-    if tampering is not none { expect outcome.stdout.ends_with(ending_for(options)) }
+    expect (outcome.exit_code == 0) == not was_changed
+    expect outcome.stdout.contains("changed during inspection") == was_changed
+    if was_changed { expect outcome.stdout.ends_with(ending_for(options)) }
     expect not outcome.stdout.contains("setuid")
   })
 }
@@ -545,47 +572,21 @@ test "an upload that changes before any call to the disk isn't accepted" with sc
 test "an approved upload that changes isn't accepted, even if the change leaves its fingerprint"
     with scenarios {
   with_reviewed("hi\n", () => {
-    (operation, began) = (each(1..=most_operations), Clock.monotonic())
-    (outcome, tampering) = sim.pause_at_file_operation(
-      operation,
-      1m,
-      () => gate("up --approved {reviewed_fingerprint}"),
-      _ => {
-        if Clock.monotonic() - began < 10ms { _ = tasks.sleep(10ms) }
-        main_host().edit_disk(disk => with Fs, Disk, FileInfo, FileControl = edit disk {
-          file_details.chmod("up/run", 0o664)
-        })
-      },
-    )
+    (operation, arguments) = (each(1..=most_operations), "up --approved {reviewed_fingerprint}")
+    (outcome, was_changed) = gate_with_edits_at(operation, arguments, [:mode("up/run", 0o664)])
 
-    if operation == most_operations { expect tampering is none }  // So no call was left out.
-    expect outcome.exit_code == if tampering is none { 0 } else { 3 }
-    expect outcome.stdout.contains("approved:") == (tampering is none)
+    expect outcome.exit_code == if was_changed { 3 } else { 0 }
+    expect outcome.stdout.contains("approved:") == not was_changed
   })
-}
-
-fn swap_upload_for_link() {
-  file_details.append("b", "", 0o644)
-  file_details.chmod("b", 0o4755)
-  here = io.Folder.open_to_edit(".")
-  expect FileControl.rename_new_in(here.handle, "up", here.handle, "moved") is :done
-  file_details.make_symlink(".", "up")
 }
 
 test "swapping the upload's own folder for a link never leads outside" with scenarios {
   with_upload(() => {
-    (outcome, swap) = sim.pause_at_file_operation(
-      each(1..=most_operations),
-      1m,
-      () => gate("up"),
-      _ => {
-        main_host().edit_disk(disk => with Fs, Disk, FileInfo, FileControl = edit disk {
-          swap_upload_for_link()
-        })
-      },
-    )
+    swap: List<DiskEdit> = [:file("b"), :mode("b", 0o4755), :move_away("up"), :link("up", ".")]
+    (outcome, was_swapped) =
+      gate_with_edits_at(each(1..=most_operations), "up", swap, waits_for_tick: false)
 
-    expect (outcome.exit_code == 0) == (swap is none)
+    expect (outcome.exit_code == 0) == not was_swapped
     expect not outcome.stdout.contains("setuid")
   })
 }
