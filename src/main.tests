@@ -6,12 +6,7 @@ import system
 import tasks
 import server/scenarios { CommandResult, main_host, run_command, start_command }
 
-const small_fingerprint = "efed192f7fef90985f69a63fd31063fb75f37946ae16e2ef1a3b7954aa95a72b"
-
-// The upload has that fingerprint.
-fn with_upload(scene: fn()) {
-  scenarios.run(main, autostart: false, files: [("up/a/b", "1"), ("up/c", "2")], scene)
-}
+fn gate(arguments: Str) -> CommandResult { run_command("{arguments} --install-at /opt/chat") }
 
 type DiskEdit =
   | folder(Text)
@@ -41,7 +36,46 @@ fn edit_disk(edits: [DiskEdit]) {
   })
 }
 
-fn gate(arguments: Str) -> CommandResult { run_command("{arguments} --install-at /opt/chat") }
+// ---- The uploads ----
+
+const small_fingerprint = "efed192f7fef90985f69a63fd31063fb75f37946ae16e2ef1a3b7954aa95a72b"
+
+// The upload has that fingerprint.
+fn with_upload(scene: fn()) {
+  scenarios.run(main, autostart: false, files: [("up/a/b", "1"), ("up/c", "2")], scene)
+}
+
+const sample_fingerprint = "48519de0c844db7ea845ef698189c5373e8ccec519202afb722ae6492039c939"
+
+// With "a\n" as `text`, the upload has that fingerprint, and 8 bytes.
+fn with_sample(top: Str, text: Str, scene: fn()) {
+  scenarios.run(main, autostart: false, () => {
+    for (name, contents) in [("lib/a.txt", text), ("lib.txt", "hello\n"), ("Z", "")] {
+      scenarios.write_file("{top}/{name}", contents)
+    }
+
+    scene()
+  })
+}
+
+const hi_fingerprint = "fc50aa2c64a86536ad2bf1201bac3ba7b38a776f6b3a5fc6a8ce49b8d3fcbe7b"
+
+// With "hi\n" as `text`, the upload has that fingerprint.
+fn with_script(text: Str, scene: fn()) {
+  scenarios.run(main, autostart: false, files: [("up/run", text.bytes)], scene)
+}
+
+const reviewed_fingerprint = "3bbc54ea7fd47a04e08d4a45e8bcd8364781b92bf0399f62a06986c35ea563ba"
+
+// The upload has two reasons to review and, with "hi\n" as `text`, that fingerprint.
+fn with_reviewed(text: Str, scene: fn()) {
+  with_script(text, () => {
+    edit_disk([:folder("up/cache"), :mode("up/cache", 0o777), :link("up/log", "cache/today")])
+    scene()
+  })
+}
+
+// ---- Verdicts and budgets ----
 
 test "the verdict is printed, and is the exit code" with scenarios {
   with_upload(() => {
@@ -76,55 +110,16 @@ test "an upload may use all of a budget, and needing more is a review" with scen
   })
 }
 
-test "a missing upload or a bad option gets no verdict" with scenarios {
-  with_upload(() => {
-    expect gate("x")
-      == CommandResult { exit_code: 2, stderr: "addon-gate: \"x\": no such file or folder\n" }
-    expect run_command(each("up", "up --install-at chat")).exit_code == 2
-    for arguments in ["", "up --max-depth -1", "up --max-time soon", "up --max-holes -1"] {
-      expect gate(arguments) is CommandResult { exit_code: 2, stdout: "", .. }
-    }
-  })
-}
-
-test "an upload whose name asks for help gets no verdict" with scenarios {
-  with_upload(() => {
-    stderr = "addon-gate: --help and -h have to be given alone. For an upload with such a name, "
-      + "put ./ before it (see --help)\n"
-    name = each("--help", "-h")
-    expect gate(name) == CommandResult { exit_code: 2, stderr }
-    expect run_command("--install-at /opt/chat {name}") == CommandResult { exit_code: 2, stderr }
-    expect run_command(name).exit_code == 0
-  })
-}
-
-test "the default limits are those in README.md" with scenarios {
-  with_upload(() => {
-    help = run_command("--help").stdout
-    for limit in ["32", "50000", "30s", "268435456", "1G"] {
-      expect help.contains("({limit} by default)")
-    }
-  })
-}
-
-const sample_fingerprint = "48519de0c844db7ea845ef698189c5373e8ccec519202afb722ae6492039c939"
-
-// With "a\n" as `text`, the upload has that fingerprint, and 8 bytes.
-fn with_sample(top: Str, text: Str, scene: fn()) {
+test "each budget that's exhausted has its own line" with scenarios {
   scenarios.run(main, autostart: false, () => {
-    for (name, contents) in [("lib/a.txt", text), ("lib.txt", "hello\n"), ("Z", "")] {
-      scenarios.write_file("{top}/{name}", contents)
-    }
-
-    scene()
-  })
-}
-
-test "a fingerprint is the last line, if one was asked for" with scenarios {
-  with_sample("up", "a\n", () => {
-    expect gate("up --fingerprint")
-      == CommandResult { stdout: "accept\nfingerprint: {sample_fingerprint}\n" }
-    expect gate("x --fingerprint") is CommandResult { exit_code: 2, stdout: "", .. }
+    for path in ["up/a/x/f", "up/b/y", "up/c/z"] { scenarios.write_file(path, "") }
+    outcome = run_command("up --install-at /opt/up --max-depth 2 --max-entries 4")
+    expect outcome.exit_code == 3
+    expect outcome.stdout.lines() == [
+      "review",
+      `  review: depth budget exhausted: "a/x" (the limit is 2)`,
+      `  review: entry budget exhausted: "b" (the limit is 4), and 1 more`,
+    ]
   })
 }
 
@@ -143,6 +138,92 @@ test "--max-bytes limits what's read for a fingerprint, and is a bad option with
       exit_code: 2,
       stderr: "addon-gate: --max-bytes needs --fingerprint, --expect or --approved (see --help)\n",
     }
+  })
+}
+
+test "the default limits are those in README.md" with scenarios {
+  with_upload(() => {
+    help = run_command("--help").stdout
+    for limit in ["32", "50000", "30s", "268435456", "1G"] {
+      expect help.contains("({limit} by default)")
+    }
+  })
+}
+
+// ---- Runs that get no verdict ----
+
+test "a missing upload or a bad option gets no verdict" with scenarios {
+  with_upload(() => {
+    expect gate("x")
+      == CommandResult { exit_code: 2, stderr: "addon-gate: \"x\": no such file or folder\n" }
+    expect run_command(each("up", "up --install-at chat")).exit_code == 2
+    for arguments in ["", "up --max-depth -1", "up --max-time soon", "up --max-holes -1"] {
+      expect gate(arguments) is CommandResult { exit_code: 2, stdout: "", .. }
+    }
+  })
+}
+
+test "a run that gets no verdict prints no report, and names what's wrong" with scenarios {
+  with_script("hi\n", () => {
+    scenarios.write_file("--help/run", "hi\n")
+    for (arguments, culprit) in [
+      ("up/run --install-at /opt/up --fingerprint", "up/run"),
+      ("up --install-at /opt/../up", "--install-at"),
+      ("up --install-at /opt/up --max-bytes 1G --list-all", "--max-bytes"),
+      ("--help --install-at /opt/up", "alone"),
+    ] {
+      outcome = run_command(arguments)
+      expect outcome is CommandResult { exit_code: 2, stdout: "", .. }
+      expect outcome.stderr.contains(culprit)
+    }
+  })
+}
+
+test "an upload whose name asks for help gets no verdict" with scenarios {
+  with_upload(() => {
+    stderr = "addon-gate: --help and -h have to be given alone. For an upload with such a name, "
+      + "put ./ before it (see --help)\n"
+    name = each("--help", "-h")
+    expect gate(name) == CommandResult { exit_code: 2, stderr }
+    expect run_command("--install-at /opt/chat {name}") == CommandResult { exit_code: 2, stderr }
+    expect run_command(name).exit_code == 0
+  })
+}
+
+test "--expect takes nothing but 64 hex digits" with scenarios {
+  with_sample("up", "a\n", () => {
+    outcome = gate("up --expect={each(sample_fingerprint[..63], "", "none")}")
+    expect outcome is CommandResult { exit_code: 2, stdout: "", .. }
+    expect outcome.stderr.contains("--expect")
+  })
+}
+
+test "--approved takes nothing but 64 hex digits, and doesn't go with --expect" with scenarios {
+  with_script("hi\n", () => {
+    for value in ["none", "", "{hi_fingerprint}0", "{hi_fingerprint} --expect {hi_fingerprint}"] {
+      outcome = gate("up --approved={value}")
+      expect outcome is CommandResult { exit_code: 2, stdout: "", .. }
+      expect outcome.stderr.contains("--approved")
+    }
+  })
+}
+
+// ---- Fingerprints ----
+
+test "a fingerprint is the last line, if one was asked for" with scenarios {
+  with_sample("up", "a\n", () => {
+    expect gate("up --fingerprint")
+      == CommandResult { stdout: "accept\nfingerprint: {sample_fingerprint}\n" }
+    expect gate("x --fingerprint") is CommandResult { exit_code: 2, stdout: "", .. }
+  })
+}
+
+test "a fingerprint takes names as raw bytes, however the two folders are spelled" with scenarios {
+  files = [("up/é/f", "1\n".bytes), (`up/a\b`, "2\n".bytes), ("up/z", "".bytes)]
+  scenarios.run(main, autostart: false, files: files, () => {
+    fingerprint = "45db5b186c04d6f0f6fa9caed9bec685f0368237e9914bdde4fa7aed4d0b094c"
+    expect run_command("up/. --install-at //opt/./up/ --fingerprint")
+      == CommandResult { stdout: "accept\nfingerprint: {fingerprint}\n" }
   })
 }
 
@@ -177,20 +258,7 @@ test "having no fingerprint is no mismatch" with scenarios {
   })
 }
 
-test "--expect takes nothing but 64 hex digits" with scenarios {
-  with_sample("up", "a\n", () => {
-    outcome = gate("up --expect={each(sample_fingerprint[..63], "", "none")}")
-    expect outcome is CommandResult { exit_code: 2, stdout: "", .. }
-    expect outcome.stderr.contains("--expect")
-  })
-}
-
-const hi_fingerprint = "fc50aa2c64a86536ad2bf1201bac3ba7b38a776f6b3a5fc6a8ce49b8d3fcbe7b"
-
-// With "hi\n" as `text`, the upload has that fingerprint.
-fn with_script(text: Str, scene: fn()) {
-  scenarios.run(main, autostart: false, files: [("up/run", text.bytes)], scene)
-}
+// ---- Approvals ----
 
 test "--approved goes with --fingerprint and --max-bytes as --expect does" with scenarios {
   with_script("hi\n", () => {
@@ -207,26 +275,6 @@ test "--approved goes with --fingerprint and --max-bytes as --expect does" with 
       exit_code: 4,
       stdout: "reject\n  reject: not the expected upload: \".\"\nfingerprint: {rewritten}\n",
     }
-  })
-}
-
-test "--approved takes nothing but 64 hex digits, and doesn't go with --expect" with scenarios {
-  with_script("hi\n", () => {
-    for value in ["none", "", "{hi_fingerprint}0", "{hi_fingerprint} --expect {hi_fingerprint}"] {
-      outcome = gate("up --approved={value}")
-      expect outcome is CommandResult { exit_code: 2, stdout: "", .. }
-      expect outcome.stderr.contains("--approved")
-    }
-  })
-}
-
-const reviewed_fingerprint = "3bbc54ea7fd47a04e08d4a45e8bcd8364781b92bf0399f62a06986c35ea563ba"
-
-// The upload has two reasons to review and, with "hi\n" as `text`, that fingerprint.
-fn with_reviewed(text: Str, scene: fn()) {
-  with_script(text, () => {
-    edit_disk([:folder("up/cache"), :mode("up/cache", 0o777), :link("up/log", "cache/today")])
-    scene()
   })
 }
 
@@ -270,6 +318,14 @@ test "with no fingerprint, --approved answers exactly as --expect does" with sce
   })
 }
 
+test "an approval doesn't stand for running out of time" with scenarios {
+  with_script("hi\n", () => {
+    reason = `time budget exhausted: "." (the limit is 0s)`
+    expect run_command("up --install-at /opt/up --max-time 0s --approved {hi_fingerprint}")
+      == CommandResult { exit_code: 3, stdout: "review\n  review: {reason}\nfingerprint: none\n" }
+  })
+}
+
 test "an approval doesn't stand for a link that climbs after a loop" with scenarios {
   scenarios.run(main, autostart: false, () => {
     edit_disk([
@@ -290,26 +346,7 @@ test "an approval doesn't stand for a link that climbs after a loop" with scenar
   })
 }
 
-test "--list-all shows each entry that an approval stands for" with scenarios {
-  scenarios.run(main, autostart: false, files: [("up/bin/run", "hi\n")], () => {
-    edit_disk([:folder("up/cache"), :mode("up/cache", 0o777), :mode("up/bin/run", 0o777)])
-
-    fingerprint = "7777c36084e87d94b3a06b57e6a6b8eb0f8ec1a357a2b896ef28215d4e394d08"
-    for (option, exit_code, verdict, label) in [
-      ("", 3, "review", "review"),
-      (" --approved {fingerprint}", 0, "accept", "approved"),
-    ] {
-      outcome = gate("up --fingerprint --list-all{option}")
-      expect outcome.exit_code == exit_code
-      expect outcome.stdout.lines() == [
-        verdict,
-        "  {label}: unusual mode: \"bin/run\" (mode 0777)",
-        "  {label}: unusual mode: \"cache\" (mode 0777)",
-        "fingerprint: {fingerprint}",
-      ]
-    }
-  })
-}
+// ---- Listing every occurrence ----
 
 test "--list-all goes depth first, with a folder's names in byte order" with scenarios {
   scenarios.run(main, autostart: false, () => {
@@ -361,48 +398,23 @@ test "a path is shown whole up to 80 bytes, and escaped" with scenarios {
   })
 }
 
-test "a fingerprint takes names as raw bytes, however the two folders are spelled" with scenarios {
-  files = [("up/é/f", "1\n".bytes), (`up/a\b`, "2\n".bytes), ("up/z", "".bytes)]
-  scenarios.run(main, autostart: false, files: files, () => {
-    fingerprint = "45db5b186c04d6f0f6fa9caed9bec685f0368237e9914bdde4fa7aed4d0b094c"
-    expect run_command("up/. --install-at //opt/./up/ --fingerprint")
-      == CommandResult { stdout: "accept\nfingerprint: {fingerprint}\n" }
-  })
-}
+test "--list-all shows each entry that an approval stands for" with scenarios {
+  scenarios.run(main, autostart: false, files: [("up/bin/run", "hi\n")], () => {
+    edit_disk([:folder("up/cache"), :mode("up/cache", 0o777), :mode("up/bin/run", 0o777)])
 
-test "each budget that's exhausted has its own line" with scenarios {
-  scenarios.run(main, autostart: false, () => {
-    for path in ["up/a/x/f", "up/b/y", "up/c/z"] { scenarios.write_file(path, "") }
-    outcome = run_command("up --install-at /opt/up --max-depth 2 --max-entries 4")
-    expect outcome.exit_code == 3
-    expect outcome.stdout.lines() == [
-      "review",
-      `  review: depth budget exhausted: "a/x" (the limit is 2)`,
-      `  review: entry budget exhausted: "b" (the limit is 4), and 1 more`,
-    ]
-  })
-}
-
-test "an approval doesn't stand for running out of time" with scenarios {
-  with_script("hi\n", () => {
-    reason = `time budget exhausted: "." (the limit is 0s)`
-    expect run_command("up --install-at /opt/up --max-time 0s --approved {hi_fingerprint}")
-      == CommandResult { exit_code: 3, stdout: "review\n  review: {reason}\nfingerprint: none\n" }
-  })
-}
-
-test "a run that gets no verdict prints no report, and names what's wrong" with scenarios {
-  with_script("hi\n", () => {
-    scenarios.write_file("--help/run", "hi\n")
-    for (arguments, culprit) in [
-      ("up/run --install-at /opt/up --fingerprint", "up/run"),
-      ("up --install-at /opt/../up", "--install-at"),
-      ("up --install-at /opt/up --max-bytes 1G --list-all", "--max-bytes"),
-      ("--help --install-at /opt/up", "alone"),
+    fingerprint = "7777c36084e87d94b3a06b57e6a6b8eb0f8ec1a357a2b896ef28215d4e394d08"
+    for (option, exit_code, verdict, label) in [
+      ("", 3, "review", "review"),
+      (" --approved {fingerprint}", 0, "accept", "approved"),
     ] {
-      outcome = run_command(arguments)
-      expect outcome is CommandResult { exit_code: 2, stdout: "", .. }
-      expect outcome.stderr.contains(culprit)
+      outcome = gate("up --fingerprint --list-all{option}")
+      expect outcome.exit_code == exit_code
+      expect outcome.stdout.lines() == [
+        verdict,
+        "  {label}: unusual mode: \"bin/run\" (mode 0777)",
+        "  {label}: unusual mode: \"cache\" (mode 0777)",
+        "fingerprint: {fingerprint}",
+      ]
     }
   })
 }
@@ -459,6 +471,8 @@ test "whatever an approval stands for, the moderator was shown on a line of its 
   })
 }
 
+// ---- Time that runs out at any moment ----
+
 // What a run has to print after its reasons, if it gives no fingerprint.
 fn ending_for(options: Str) -> Str {
   if options.is_empty() { "" } else { "fingerprint: none\n" }
@@ -502,6 +516,8 @@ test "wherever the disk stops answering, the run ends a second after its budget"
       == "review\n  review: time budget exhausted: \".\" (the limit is 5s)\n{ending_for(options)}"
   })
 }
+
+// ---- Uploads that change at any moment ----
 
 type Tampering = add | remove | rewrite | chmod | hard_link | add_and_remove | swap_for_link
 
