@@ -3,37 +3,26 @@
 
 It takes a few minutes. Run it in an empty folder, with the built program's path in PROGRAM.
 """
-import concurrent.futures
-import fcntl
 import os
 import pathlib
-import signal
 import sys
 import time
 
 sys.path.append(str(pathlib.Path(__file__).parent.parent / "test"))
-from gate import expect, inspect, write
+from gate import expect, inspect, inspect_and_change_at, write
 
 
 def inspect_and_link_at_m(milliseconds):
-    """A lease on m holds the walk there, and Linux sends SIGIO if it gets that far."""
-    with open("up/m") as held, concurrent.futures.ThreadPoolExecutor() as pool:
-        fcntl.fcntl(held, fcntl.F_SETLEASE, fcntl.F_WRLCK)
-        report = pool.submit(inspect, "up", "--max-time", f"{milliseconds}ms")
-        while not report.done():
-            if signal.sigtimedwait([signal.SIGIO], 0.01):
-                os.link("up/z/two", "up/a/copy")
-                fcntl.fcntl(held, fcntl.F_SETLEASE, fcntl.F_UNLCK)
-                break
-        lines = report.result()
+    def link():
+        os.link("up/z/two", "up/a/copy")
 
+    budget = "--max-time", f"{milliseconds}ms"
+    lines = inspect_and_change_at("up", "m", link, *budget, may_end_first=True)
     pathlib.Path("up/a/copy").unlink(missing_ok=True)
-    signal.sigtimedwait([signal.SIGIO], 0.02)
     return lines
 
 
 os.umask(0o022)
-signal.pthread_sigmask(signal.SIG_BLOCK, [signal.SIGIO])
 for name in ["a/one", "m", "z/two", *(f"b/{number}" for number in range(49_000))]:
     write(f"up/{name}", "")
 

@@ -1,6 +1,9 @@
 """Runs the built program, and makes uploads, for the scripts in this folder."""
+import concurrent.futures
+import fcntl
 import os
 import re
+import signal
 import struct
 import subprocess
 
@@ -19,6 +22,30 @@ def inspect(upload, *options, install_at="/opt/chat", stderr=""):
     lines = [line.strip() for line in done.stdout.splitlines()]
     assert lines and done.returncode == EXIT_CODES[lines[0]], done
     assert re.fullmatch(stderr, done.stderr), done
+    return lines
+
+
+def inspect_and_change_at(upload, name, change, *options, may_end_first=False):
+    """Like `inspect`, but calls `change` while the walk is at the file `name`.
+
+    A lease on that file holds the walk there, and Linux sends SIGIO when it arrives. The walk has to
+    get that far, unless `may_end_first`.
+    """
+    signal.pthread_sigmask(signal.SIG_BLOCK, [signal.SIGIO])
+    with open(f"{upload}/{name}") as held, concurrent.futures.ThreadPoolExecutor() as pool:
+        fcntl.fcntl(held, fcntl.F_SETLEASE, fcntl.F_WRLCK)
+        report = pool.submit(inspect, upload, *options)
+        has_arrived = False
+        while not has_arrived and not report.done():
+            has_arrived = signal.sigtimedwait([signal.SIGIO], 0.01) is not None
+        if has_arrived:
+            change()
+        fcntl.fcntl(held, fcntl.F_SETLEASE, fcntl.F_UNLCK)
+        lines = report.result()
+
+    # A signal that came as the run ended mustn't be taken for the next run's.
+    signal.sigtimedwait([signal.SIGIO], 0.02)
+    assert has_arrived or may_end_first, lines
     return lines
 
 

@@ -2,16 +2,14 @@
 """Changes an upload on a real disk while the built program inspects it."""
 import concurrent.futures
 import ctypes
-import fcntl
 import mmap
 import os
 import select
-import signal
 import subprocess
 import threading
 import time
 
-from gate import expect, inspect, write
+from gate import expect, inspect, inspect_and_change_at, write
 
 AT_FDCWD = -100
 RENAME_EXCHANGE = 2
@@ -59,20 +57,6 @@ with open("up/folder/sub/7", "r+b") as file, mmap.mmap(file.fileno(), 0):
     expect(inspect("up"), "review", 'review: still open for writing: "folder/sub/7"')
 
 
-def inspect_and_change_at(upload, name, change):
-    """Calls `change` while the walk is at the file `name`.
-
-    A lease on that file holds the walk there, and Linux sends SIGIO when it arrives.
-    """
-    with open(f"{upload}/{name}") as held, concurrent.futures.ThreadPoolExecutor() as pool:
-        fcntl.fcntl(held, fcntl.F_SETLEASE, fcntl.F_WRLCK)
-        report = pool.submit(inspect, upload)
-        assert signal.sigtimedwait([signal.SIGIO], 60)
-        change()
-        fcntl.fcntl(held, fcntl.F_SETLEASE, fcntl.F_UNLCK)
-        return report.result()
-
-
 def inspect_and_write_mid_walk(upload, mapping):
     """Writes to a page that's already dirty, and unmaps it, while the walk is at its first file."""
 
@@ -89,7 +73,6 @@ def map_file(path):
         return mmap.mmap(file.fileno(), 0)
 
 
-signal.pthread_sigmask(signal.SIG_BLOCK, [signal.SIGIO])
 write("mapped/first")
 write("mapped/later/file")
 expect(
