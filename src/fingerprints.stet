@@ -23,7 +23,11 @@ pub Fingerprint is Shown, FromText {
 }
 
 // What a run that asks for a fingerprint sets.
-pub data Request { max_bytes: Int, expected: Fingerprint? = none }
+pub data Request {
+  max_bytes: Int,
+  // the one that the upload has to have, from --expect or --approved
+  required: Fingerprint? = none,
+}
 
 pub spec fn bytes_in(nodes: [Node]) -> Int {
   nodes.sum(node => if node.entry.metadata.kind is :file { node.entry.metadata.size } else { 0 })

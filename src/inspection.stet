@@ -54,16 +54,16 @@ pub fn inspect(path: Path, policy: Policy) -> Inspection {
       and lookup.every_link_stays_inside(result.tree, policy.install)
   }
 
-  // With an expected fingerprint, no other upload is accepted, and only another is charged with it.
-  claim if succeeds and result.findings.is_empty() and policy.request?.expected is some(expected) {
-    result.fingerprint == expected
+  // With a required fingerprint, no other upload is accepted, and only another is charged with it.
+  claim if succeeds and result.findings.is_empty() and policy.request?.required is some(required) {
+    result.fingerprint == required
   }
 
   claim if succeeds {
     result.findings.any(finding => finding.reason is :unexpected)
       == (result.fingerprint is some(actual)
-        and policy.request?.expected is some(expected)
-        and actual != expected)
+        and policy.request?.required is some(required)
+        and actual != required)
   }
 
   // A fingerprint that was asked for is missing just when a reason says why, and is this tree's.
@@ -219,8 +219,8 @@ fn conclude(take evidence: Evidence, policy: Policy) -> Inspection uses nothing 
 
   fingerprint = if verdicts.allow_fingerprint(findings) { evidence.fingerprint } else { none }
   if fingerprint is some(actual)
-      and policy.request?.expected is some(expected)
-      and actual != expected {
+      and policy.request?.required is some(required)
+      and actual != required {
     findings.push(Finding { reason: :unexpected, at: top })
   }
 

@@ -60,7 +60,7 @@ fn Options.required(self) -> Fingerprint? { @expected else @approved }
 fn Options.wants_fingerprint(self) -> Bool { @fingerprint or @required() is not none }
 
 fn Options.policy(self) -> Policy {
-  request = Request { max_bytes: @max_bytes?.bytes else default_max_bytes, expected: @required() }
+  request = Request { max_bytes: @max_bytes?.bytes else default_max_bytes, required: @required() }
   Policy {
     install: @install_at,
     budgets: Budgets { depth: @max_depth, entries: @max_entries, time: @max_time },

@@ -147,7 +147,7 @@ test "a name that's swapped just before any lookup is never read outside, or fin
   if turn == 299 { expect not Fs.was_swapped() }  // So no lookup was left out.
 }
 
-fn expecting(expected: Fingerprint) -> Policy { policy(request: Request { ..request, expected }) }
+fn requiring(required: Fingerprint) -> Policy { policy(request: Request { ..request, required }) }
 
 fn approved() -> Fingerprint {
   inspection.inspect("up", policy(request: request)).fingerprint else panic("it's whole and still")
@@ -156,7 +156,7 @@ fn approved() -> Fingerprint {
 test "a match removes no reason, and a mismatch adds one" {
   make_upload()
   file_details.chmod("up/d", 0o666)
-  limits = expecting(approved())
+  limits = requiring(approved())
   expect outcome(limits) == ([:unusual_mode], true)
 
   Fs.write_file("up/a/b", "TEXT")
@@ -182,7 +182,7 @@ type Edit =
 test "no edit between moderation and installation is accepted" {
   make_upload()
   file_details.make_symlink("a/b", "up/e")
-  limits = expecting(approved())
+  limits = requiring(approved())
   match each(Edit.all) {
     :rewrite => Fs.write_file("up/d", "tExt")
     :lengthen => io.open_to_write("up/d").resize(5)

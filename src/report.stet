@@ -2,7 +2,7 @@
 // everything.
 import ./fingerprints { Fingerprint }
 import ./trees { Id, Tree }
-import ./verdicts { Finding, Reason }
+import ./verdicts { Finding, Reason, Standing }
 
 // A longer path or target is shown by this many bytes from each end.
 const shown_at_each_end = 40
@@ -52,8 +52,9 @@ pub fn render(
     }
 
     found = findings.filter(finding => finding.reason == reason)
+    standing = reason.standing(is_approved)
     report.add(
-      if lists_all { list(tree, found, is_approved) } else { summarize(tree, found, is_approved) }
+      if lists_all { list(tree, found, standing) } else { summarize(tree, found, standing) }
     )
   }
 
@@ -74,32 +75,30 @@ pub fn fingerprint_line(fingerprint: Fingerprint?) -> Text {
 }
 
 // The walk numbers entries depth first, with a folder's names in byte order.
-fn list(tree: Tree, found: [Finding], is_approved: Bool) -> Text {
+fn list(tree: Tree, found: [Finding], standing: Standing) -> Text {
   claim if are_printable(found) { has_lines(result, found.size) }
 
   var lines = ""
   for finding in found.sorted_by(finding => finding.at) {
-    lines.add("  {charge(tree, finding, is_approved)}\n")
+    lines.add("  {charge(tree, finding, standing)}\n")
   }
 
   lines
 }
 
 // One line for all that was found for one reason, if anything was.
-fn summarize(tree: Tree, found: [Finding], is_approved: Bool) -> Text {
+fn summarize(tree: Tree, found: [Finding], standing: Standing) -> Text {
   claim if are_printable(found) { has_lines(result, min(found.size, 1)) }
 
   smallest = found.min_by(finding => example_size(tree, finding)) else return ""
   others = if found.size > 1 { ", and {found.size - 1} more" } else { "" }
-  "  {charge(tree, smallest, is_approved)}{others}\n"
+  "  {charge(tree, smallest, standing)}{others}\n"
 }
 
-fn charge(tree: Tree, finding: Finding, is_approved: Bool) -> Text {
+fn charge(tree: Tree, finding: Finding, standing: Standing) -> Text {
   claim if is_printable(finding.detail) { is_printable(result) }
 
-  verdict = verdicts.decide([finding], is_approved)
-  label = if verdict is :accept { "approved" } else { verdict.name }
-  "{label}: {finding.reason.title}: {example(tree, finding)}"
+  "{standing.name}: {finding.reason.title}: {example(tree, finding)}"
 }
 
 fn example_size(tree: Tree, finding: Finding) -> (Int, Int) {
