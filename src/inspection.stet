@@ -201,13 +201,7 @@ fn Evidence.read_contents(edit self, upload: Upload, deadline: Deadline) {
 fn conclude(take evidence: Evidence, policy: Policy) -> Inspection uses nothing {
   Evidence { tree, explanation, unread, objection, is_late, .. } = evidence
   var findings = take evidence.findings
-  if is_late {
-    findings.push(Finding {
-      reason: :out_of_time,
-      at: top,
-      detail: "the limit is {policy.budgets.time}",
-    })
-  }
+  if is_late { findings.push(verdicts.out_of_time(policy.budgets.time)) }
 
   // The second look may have ended at the same entry as the reading, for the same reason.
   if unread is some(found) and unread != objection { findings.push(found) }

@@ -6,9 +6,9 @@ import io
 import settings { SizeBase }
 import ./budgets { Budgets }
 import ./fingerprints { Fingerprint, Request }
-import ./inspection { Inspection, Policy }
+import ./inspection { Policy }
 import ./install { InstallFolder }
-import ./report
+import ./report { Layout }
 import ./time_limits
 import ./verdicts
 
@@ -124,10 +124,9 @@ fn run(options: Options) -> u8 {
     options.fingerprint or options.expected is not none or options.approved is not none
   }
 
-  Inspection { tree, findings, fingerprint } =
-    time_limits.inspect(options.upload.path(), options.policy())
-  ending = if options.wants_fingerprint() { report.fingerprint_line(fingerprint) } else { "" }
-  is_approved = fingerprint is not none and fingerprint == options.approved
-  io.write_stdout(report.render(tree, findings, is_approved, options.list_all) + ending)
-  verdicts.decide(findings, is_approved).exit_code
+  layout = Layout { lists_all: options.list_all, shows_fingerprint: options.wants_fingerprint() }
+  inspected = time_limits.inspect(options.upload.path(), options.policy(), layout)
+  is_approved = options.approved is some(approved) and inspected.fingerprint == approved
+  io.write_stdout(report.render(inspected, is_approved, layout))
+  verdicts.decide(inspected.findings, is_approved).exit_code
 }

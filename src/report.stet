@@ -1,11 +1,17 @@
 // Words an inspection for a moderator. Its size only grows with the upload's if it lists
 // everything.
 import ./fingerprints { Fingerprint }
+import ./inspection { Inspection }
 import ./trees { Id, Tree }
-import ./verdicts { Finding, Reason, Standing }
+import ./verdicts { Finding, Reason, Standing, Verdict }
 
 // A longer path or target is shown by this many bytes from each end.
 const shown_at_each_end = 40
+
+pub data Layout {
+  lists_all: Bool = false,  // whether each finding has a line, and not just each reason
+  shows_fingerprint: Bool = false,
+}
 
 spec fn is_printable(text: [u8]) -> Bool {
   every byte in text { 0x20 <= byte <= 0x7e }
@@ -33,42 +39,52 @@ spec fn count_lines(reasons: [Reason], findings: [Finding], lists_all: Bool) -> 
   }
 }
 
-// The verdict, and then a line for each reason, with its smallest example. With `lists_all`, each
-// finding has a line of its own.
+// The verdict, a line for each reason with its smallest example, and the fingerprint.
 pub fn render(
-  tree: Tree,
-  findings: [Finding],
+  inspected: Inspection,
   is_approved: Bool = false,
-  lists_all: Bool = false,
+  layout: Layout = Layout {},
 ) -> Text {
-  claim if are_printable(findings) {
-    has_lines(result, 1 + if lists_all { findings.size } else { count_found(Reason.all, findings) })
+  spec for_reasons = if layout.lists_all {
+    inspected.findings.size
+  } else {
+    count_found(Reason.all, inspected.findings)
   }
 
-  var report = "{verdicts.decide(findings, is_approved).name}\n"
+  claim if are_printable(inspected.findings) {
+    has_lines(result, for_reasons + if layout.shows_fingerprint { 2 } else { 1 })
+  }
+
+  Inspection { tree, findings, fingerprint } = inspected
+  var lines = ""
   for at, reason in Reason.all {
     invariant if are_printable(findings) {
-      has_lines(report, 1 + count_lines(Reason.all[..at], findings, lists_all))
+      has_lines(lines, count_lines(Reason.all[..at], findings, layout.lists_all))
     }
 
     found = findings.filter(finding => finding.reason == reason)
     standing = reason.standing(is_approved)
-    report.add(
-      if lists_all { list(tree, found, standing) } else { summarize(tree, found, standing) }
+    lines.add(
+      if layout.lists_all { list(tree, found, standing) } else { summarize(tree, found, standing) }
     )
   }
 
-  report
+  assemble(verdicts.decide(findings, is_approved), lines, fingerprint, layout)
 }
 
-// The report for an inspection that never ended, so that what it found isn't known.
-pub fn render_abandoned(budget: Duration, wants_fingerprint: Bool) -> Text {
-  report = "review\n  review: {Reason.out_of_time.title}: \".\" (the limit is {budget})\n"
-  if wants_fingerprint { report + fingerprint_line(none) } else { report }
+// The report for an inspection that never ended, so that there's no tree, and no other finding.
+pub fn render_abandoned(budget: Duration, layout: Layout) -> Text {
+  late = verdicts.out_of_time(budget)
+  line = line_for(late, late.reason.standing(is_approved: false), quote(trees.top_path))
+  assemble(verdicts.decide([late]), line, none, layout)
 }
 
-// Ends every report of a run that was asked for a fingerprint.
-pub fn fingerprint_line(fingerprint: Fingerprint?) -> Text {
+fn assemble(verdict: Verdict, lines: Str, fingerprint: Fingerprint?, layout: Layout) -> Text {
+  ending = if layout.shows_fingerprint { fingerprint_line(fingerprint) } else { "" }
+  "{verdict.name}\n{lines}{ending}"
+}
+
+fn fingerprint_line(fingerprint: Fingerprint?) -> Text {
   claim has_lines(result, 1)
 
   "fingerprint: {fingerprint?.text() else "none"}\n"
@@ -80,7 +96,7 @@ fn list(tree: Tree, found: [Finding], standing: Standing) -> Text {
 
   var lines = ""
   for finding in found.sorted_by(finding => finding.at) {
-    lines.add("  {charge(tree, finding, standing)}\n")
+    lines.add(line_for(finding, standing, example(tree, finding)))
   }
 
   lines
@@ -91,14 +107,16 @@ fn summarize(tree: Tree, found: [Finding], standing: Standing) -> Text {
   claim if are_printable(found) { has_lines(result, min(found.size, 1)) }
 
   smallest = found.min_by(finding => example_size(tree, finding)) else return ""
-  others = if found.size > 1 { ", and {found.size - 1} more" } else { "" }
-  "  {charge(tree, smallest, standing)}{others}\n"
+  line_for(smallest, standing, example(tree, smallest), others: found.size - 1)
 }
 
-fn charge(tree: Tree, finding: Finding, standing: Standing) -> Text {
-  claim if is_printable(finding.detail) { is_printable(result) }
+// `subject` is where the finding is, already escaped.
+fn line_for(finding: Finding, standing: Standing, subject: Str, others: Size = 0) -> Text {
+  claim if is_printable(finding.detail) and is_printable(subject) { has_lines(result, 1) }
 
-  "{standing.name}: {finding.reason.title}: {example(tree, finding)}"
+  detail = if finding.detail.is_empty() { "" } else { " ({finding.detail})" }
+  more = if others > 0 { ", and {others} more" } else { "" }
+  "  {standing.name}: {finding.reason.title}: {subject}{detail}{more}\n"
 }
 
 fn example_size(tree: Tree, finding: Finding) -> (Int, Int) {
@@ -107,14 +125,13 @@ fn example_size(tree: Tree, finding: Finding) -> (Int, Int) {
 }
 
 fn example(tree: Tree, finding: Finding) -> Text {
-  claim if is_printable(finding.detail) { is_printable(result) }
+  claim is_printable(result)
 
   var text = describe(tree, finding.at)
   if not finding.via.is_empty() {
     text.add(", through {finding.via.map(link => describe(tree, link)).join(", ")}")
   }
 
-  if not finding.detail.is_empty() { text.add(" ({finding.detail})") }
   text
 }
 

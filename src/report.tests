@@ -1,16 +1,19 @@
 import ./samples { file, folder, plain, tree_of }
 import ./trees { Entry, top }
 
-test "an upload with no findings is accepted" { expect render(tree_of([]), []) == "accept\n" }
+test "an upload with no findings is accepted" {
+  expect render(Inspection { tree: tree_of([]), findings: [] }) == "accept\n"
+}
 
 test "the worst reason decides, and each has its smallest example" {
   tree = tree_of([folder("d"), file("d/x"), file("long"), file("ab")])
   deep = Finding { reason: :too_deep, at: 1, detail: "why" }
-  expect render(tree, [deep]) == "review\n  review: depth budget exhausted: \"d\" (why)\n"
+  expect render(Inspection { tree, findings: [deep] })
+    == "review\n  review: depth budget exhausted: \"d\" (why)\n"
 
   var findings: List<Finding> = [deep]
   for at in 2..=4 { findings.push(Finding { reason: :special_file, at }) }
-  expect render(tree, findings).lines() == [
+  expect render(Inspection { tree, findings }).lines() == [
     "reject",
     `  reject: special file: "ab", and 2 more`,
     `  review: depth budget exhausted: "d" (why)`,
@@ -27,10 +30,10 @@ test "approved reasons keep their order and examples, and hide no other" {
 
   mode = `  approved: unusual mode: "ab", and 1 more`
   holes = `  approved: sparse files that are enormous together: "." (why)`
-  expect render(tree, findings, is_approved: true).lines() == ["accept", mode, holes]
+  expect render(Inspection { tree, findings }, is_approved: true).lines() == ["accept", mode, holes]
 
   findings.push(Finding { reason: :open_acl, at: 1 })
-  expect render(tree, findings, is_approved: true).lines()
+  expect render(Inspection { tree, findings }, is_approved: true).lines()
     == ["review", mode, `  review: ACL lets others write: "long"`, holes]
 }
 
@@ -38,7 +41,8 @@ test "a full list is in the tree's order, whenever each was found, and leaves ou
   tree = tree_of([folder("d"), file("d/x"), file("e")])
   findings = [3, 1, 2, 1].map(at => Finding { reason: :changed, at })
   lines = ["d", "d", "d/x", "e"].map(path => "  review: changed during inspection: \"{path}\"\n")
-  expect render(tree, findings, lists_all: true) == "review\n{lines.join("")}"
+  expect render(Inspection { tree, findings }, layout: Layout { lists_all: true })
+    == "review\n{lines.join("")}"
 }
 
 test "a name is escaped, and a long one is shortened" {
@@ -54,7 +58,8 @@ test "no name forges a line or makes a long one" (part: List<u8>, copies: u8, re
   name = List.filled(Int(copies), part).join("")
   at = tree.add(top, Entry { name, metadata: plain(:file) })
 
-  report = render(tree, [Finding { reason, at }], lists_all: each(false, true))
+  layout = Layout { lists_all: each(false, true) }
+  report = render(Inspection { tree, findings: [Finding { reason, at }] }, layout: layout)
   expect report.bytes.filter(byte => byte is not ' '..='~') == "\n\n".bytes
   expect report.size < 400
 }

@@ -83,5 +83,5 @@ pub fn reasons_of(found: Inspection) -> List<Reason> {
 
 // The report's lines, without their indents.
 pub fn reported(found: Inspection) -> List<Text> {
-  report.render(found.tree, found.findings).lines().map(line => copy line.trim())
+  report.render(found).lines().map(line => copy line.trim())
 }

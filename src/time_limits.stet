@@ -12,16 +12,19 @@ import cores
 import io
 import tasks
 import ./inspection { Inspection, Policy }
-import ./report
+import ./report { Layout }
 import ./verdicts { Verdict }
 
 // An inspection that does notice its deadline needs a moment to judge what it has seen.
 const grace = 1s
 
-// Runs `inspection.inspect` under the other two limits. If it gets stuck, this ends the program.
-pub fn inspect(path: Path, policy: Policy) -> Inspection {
-  (_, outcome) =
-    tasks.race(() => run_watchdog(policy), () => inspect_with_limited_waits(path, policy))
+// Runs `inspection.inspect` under the other two limits. If it gets stuck, this prints a report in
+// that `layout`, and ends the program.
+pub fn inspect(path: Path, policy: Policy, layout: Layout) -> Inspection {
+  (_, outcome) = tasks.race(
+    () => run_watchdog(policy.budgets.time, layout),
+    () => inspect_with_limited_waits(path, policy),
+  )
   match take outcome {
     :inspected(found) => found
     :failed(error) => fail error
@@ -43,11 +46,10 @@ fn inspect_with_limited_waits(path: Path, policy: Policy) -> Outcome {
 }
 
 // Waits on another thread until it's canceled, or else ends the program with a review.
-fn run_watchdog(policy: Policy) {
-  (budget, wants_fingerprint) = (policy.budgets.time, policy.request is not none)
+fn run_watchdog(budget: Duration, layout: Layout) {
   cores.each(2, core => {
     if core == 1 and tasks.sleep(budget + grace) is :woke {
-      for line in report.render_abandoned(budget, wants_fingerprint).lines() { Console.print(line) }
+      for line in report.render_abandoned(budget, layout).lines() { Console.print(line) }
       tasks.quit(Verdict.review.exit_code)
     }
   })

@@ -8,6 +8,7 @@ pub type Id = Size
 
 // The upload's own folder.
 pub const top: Id = 0
+pub const top_path = "."
 
 // A file, a folder, a link or a special file. Names and targets are bytes, as they are in Linux.
 pub data Entry {
@@ -53,9 +54,9 @@ pub fn Tree.is_complete(self) -> Bool {
   @nodes.all(node => node.is_listed or node.entry.metadata.kind is not :folder)
 }
 
-// The path from the top, whose own path is ".".
+// The path from the top.
 pub fn Tree.path(self, id: Id) -> List<u8> {
-  if id == top { return ['.'] }
+  if id == top { return top_path.bytes }
 
   var names = List<List<u8>>(), at = id
   while @nodes[at].parent is some(parent) {

@@ -1,5 +1,5 @@
 // The reasons not to accept an upload, and the verdict that they add up to.
-import ./trees { Id }
+import ./trees { Id, top }
 
 // The exit codes avoid 1 and 2, so that a run that went wrong isn't taken for a verdict.
 pub table Verdict | exit_code: u8 {
@@ -52,6 +52,10 @@ pub data Finding {
   // A few words of the inspector's own. They're printed as they are, so no name goes here.
   detail: Text = "",
   via: List<Id> = [],  // for a link, the first few others that it passes through
+}
+
+pub fn out_of_time(budget: Duration) -> Finding {
+  Finding { reason: :out_of_time, at: top, detail: "the limit is {budget}" }
 }
 
 // No pass over the upload gives these two reasons. They're only concluded once all else is known.
