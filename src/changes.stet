@@ -2,14 +2,13 @@
 //
 // Linux stamps a file's change time (ctime) when its contents, mode, attributes or names change,
 // and a folder's when its entries do. Unlike the modification time, its owner can't set it back.
-import io { Folder }
 import system { FileTime }
 import unix { Metadata }
 import ./budgets { Deadline, had_time }
 import ./handles { Upload }
+import ./trails { Trail }
 import ./trees { Node, Tree, top }
-import ./verdicts { Finding, is_obstacle }
-import ./walking
+import ./verdicts { Finding, failure_at, is_obstacle }
 
 // How long to wait before the walk. Two changes within one tick of the disk's clock get the same
 // stamp, so the tick in which the inspection began has to end first. Linux ticks at least every
@@ -48,11 +47,11 @@ pub fn recheck(upload: Upload, tree: Tree, started: FileTime, deadline: Deadline
     after look_again returned _ { had_time(deadline) }
   }
 
-  var folders = List<Folder>()
+  var trail = Trail()
   for id, node in tree.nodes {
     deadline.check()
-    Look { metadata, has_writer } = look_again(upload, node, edit folders) catch e {
-      return walking.failure_at(id, e.reason)
+    Look { metadata, has_writer } = look_again(upload, node, edit trail) catch e {
+      return failure_at(id, e.reason)
     }
 
     if has_changed(node.entry.metadata, metadata, started) {
@@ -66,14 +65,13 @@ pub fn recheck(upload: Upload, tree: Tree, started: FileTime, deadline: Deadline
   }
 
   // Swapping a folder above the upload stamps nothing in it, and wakes no watch.
-  upload.check_in_place() catch e { return walking.failure_at(top, e.reason) }
+  upload.check_in_place() catch e { return failure_at(top, e.reason) }
   none
 }
 
 data Look { metadata: Metadata, has_writer: Bool? = false }
 
-// The nodes come depth first, so `folders` always begins with this one's ancestors.
-fn look_again(upload: Upload, node: Node, edit folders: List<Folder>) -> Look {
+fn look_again(upload: Upload, node: Node, edit trail: Trail) -> Look {
   claim if succeeds {
     if node.depth == 0 {
       last handles.metadata_of returned seen and result.metadata == seen
@@ -88,13 +86,13 @@ fn look_again(upload: Upload, node: Node, edit folders: List<Folder>) -> Look {
 
   claim before handles.has_writer { handles.metadata_in never called }
 
-  folders.truncate(node.depth)
   if node.depth == 0 {
-    folders.push(upload.reopen())
-    return Look { metadata: handles.metadata_of(folders[0]) }
+    trail.enter_top(upload)
+    return Look { metadata: handles.metadata_of(trail.current()) }
   }
 
-  parent = folders[node.depth - 1]
+  trail.climb_to_parent(node.depth)
+  parent = trail.current()
   name = node.entry.name
   has_writer = if node.entry.metadata.kind is :file {
     handles.has_writer(parent, name)
@@ -104,7 +102,7 @@ fn look_again(upload: Upload, node: Node, edit folders: List<Folder>) -> Look {
 
   // This comes second, so that it shows the work of a writer who has only just finished.
   metadata = handles.metadata_in(parent, name)
-  if not node.children.is_empty() { folders.push(handles.open_folder(parent, node.entry)) }
+  if not node.children.is_empty() { trail.enter(node.entry) }
   Look { metadata, has_writer }
 }
 

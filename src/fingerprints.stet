@@ -5,9 +5,9 @@ import sha256 { Sha256 }
 import system { FileKind }
 import ./budgets { Deadline, OutOfTime, had_time }
 import ./handles { Upload }
+import ./trails { Trail }
 import ./trees { Entry, Node, Tree, top }
-import ./verdicts { Finding, is_obstacle }
-import ./walking
+import ./verdicts { Finding, failure_at, is_obstacle }
 
 pub data Fingerprint { digest: List<u8> } where digest.size == 32
 
@@ -66,11 +66,11 @@ pub fn read(upload: Upload, tree: Tree, deadline: Deadline) -> Fingerprint {
   claim before hash_file(_, entry, _) { entry.metadata.kind is :file }
   claim never uses Fs.read except [hash_file]
 
-  var records = Sha256(), folders = List<Folder>()
+  var records = Sha256(), trail = Trail()
   for id, node in tree.nodes {
     deadline.check()
-    value = value_of(upload, node, edit folders, deadline) catch io.Error(e) {
-      fail walking.failure_at(id, e.reason)
+    value = value_of(upload, node, edit trail, deadline) catch io.Error(e) {
+      fail failure_at(id, e.reason)
     }
 
     metadata = node.entry.metadata
@@ -89,25 +89,18 @@ table letter_for(kind: FileKind) -> Str? {
   else    => none
 }
 
-// The nodes come depth first, so `folders` always begins with this one's ancestors.
-fn value_of(
-  upload: Upload,
-  node: Node,
-  edit folders: List<Folder>,
-  deadline: Deadline,
-) -> List<u8> {
-  folders.truncate(node.depth)
+fn value_of(upload: Upload, node: Node, edit trail: Trail, deadline: Deadline) -> List<u8> {
   if node.depth == 0 {
-    folders.push(upload.reopen())
+    trail.enter_top(upload)
     return []
   }
 
-  parent = folders[node.depth - 1]
+  trail.climb_to_parent(node.depth)
   if node.entry.metadata.kind is :file {
-    return hash_file(parent, node.entry, deadline).into_bytes()
+    return hash_file(trail.current(), node.entry, deadline).into_bytes()
   }
 
-  if not node.children.is_empty() { folders.push(handles.open_folder(parent, node.entry)) }
+  if not node.children.is_empty() { trail.enter(node.entry) }
   node.entry.target
 }
 

@@ -4,6 +4,7 @@ import system { FakeDisk }
 import unix { Metadata }
 import ./budgets { Budgets }
 import ./samples { entry, plain, tree_of }
+import ./walking
 
 with Fs, Disk, FileInfo, FileControl = FakeDisk.new()
 

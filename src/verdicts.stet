@@ -1,4 +1,5 @@
 // The reasons not to accept an upload, and the verdict that they add up to.
+import system { FsError }
 import ./trees { Id, top }
 
 // The exit codes avoid 1 and 2, so that a run that went wrong isn't taken for a verdict.
@@ -52,6 +53,15 @@ pub data Finding {
   // A few words of the inspector's own. They're printed as they are, so no name goes here.
   detail: Text = "",
   via: List<Id> = [],  // for a link, the first few others that it passes through
+}
+
+// A name that has gone, or isn't of the kind that it was a moment ago, has changed.
+pub fn failure_at(id: Id, cause: FsError) -> Finding {
+  if cause is :missing | :changed | :link | :not_folder | :is_folder | :not_file {
+    Finding { reason: :changed, at: id }
+  } else {
+    Finding { reason: :unreadable, at: id, detail: "{cause}" }
+  }
 }
 
 pub fn out_of_time(budget: Duration) -> Finding {

@@ -1,10 +1,9 @@
 // Reads an upload into a tree, as far as the budgets allow.
 import io { Folder }
-import system { FsError }
 import ./budgets { Budgets, Deadline, had_time }
 import ./handles { Mount }
 import ./trees { Entry, Id, Tree, top }
-import ./verdicts { Finding, is_obstacle }
+import ./verdicts { Finding, failure_at, is_obstacle }
 
 // An open folder, with the names in it that haven't been examined yet, the next one last.
 type Visit { id: Id, folder: Folder, names: List<List<u8>>, is_whole: Bool }
@@ -184,13 +183,4 @@ fn list_up_to(folder: Folder, room: Size, deadline: Deadline) -> (List<List<u8>>
   names.truncate(room)
   names.reverse()
   (names, is_whole)
-}
-
-// A name that has gone, or isn't of the kind that it was a moment ago, has changed.
-pub fn failure_at(id: Id, cause: FsError) -> Finding {
-  if cause is :missing | :changed | :link | :not_folder | :is_folder | :not_file {
-    Finding { reason: :changed, at: id }
-  } else {
-    Finding { reason: :unreadable, at: id, detail: "{cause}" }
-  }
 }

@@ -7,6 +7,7 @@ import system { FileKind, FsError }
 import unix { Watcher }
 import ./budgets { Budgets, Deadline, OutOfTime, had_time }
 import ./handles { Upload }
+import ./trails { Trail }
 import ./trees { Entry, Tree, top }
 import ./verdicts { Finding, is_obstacle }
 
@@ -81,22 +82,21 @@ fn Watches.add_folders(edit self, upload: Upload, budgets: Budgets, deadline: De
   // Each folder is watched before it's listed, so a name is either listed or reported as new.
   claim before Watches.list(_, _, listing, _, _) { Watches.add(at: listing) returned _ }
 
-  // This goes depth first, so `folders` always begins with the next one's ancestors.
-  var folders: List<Folder> = [upload.reopen()], waiting: List<Size> = [0]
-  mount = handles.mount_of(folders[0])
+  var trail = Trail(), waiting: List<Size> = [0]
+  trail.enter_top(upload)
+  mount = handles.mount_of(trail.current())
   while waiting.pop() is some(at) {
     deadline.check()
     Listed { name, depth, .. } = @listed[at]
     if depth > 0 {
-      folders.truncate(depth)
-      entry = Entry { name, metadata: handles.metadata_in(folders[depth - 1], name) }
-      folders.push(handles.open_folder(folders[depth - 1], entry))
-      if handles.mount_of(folders[depth]) != mount { fail FsError.cross_device }
+      trail.climb_to_parent(depth)
+      trail.enter(Entry { name, metadata: handles.metadata_in(trail.current(), name) })
+      if handles.mount_of(trail.current()) != mount { fail FsError.cross_device }
     }
 
     deadline.check()
     @add(upload, at)
-    waiting.append(@list(folders[depth], at, budgets, deadline))
+    waiting.append(@list(trail.current(), at, budgets, deadline))
   }
 }
 
